@@ -1,0 +1,21 @@
+// Small ramps for the rules' tests, whose answers can be worked out by hand.
+import arrays
+import ./ramp { Ramp }
+import ./turn { Flight }
+
+// With every vehicle on hand, it's ready to push back after 7 minutes, and gone after 9.
+pub fn flight(due_in: Int, due_out: Int) -> Flight {
+  Flight { code: "TS {due_in}", destination: "Oslo", due_in, due_out, work: [3, 4, 3, 2, 5, 2] }
+}
+
+// These flights are at the first stands, and the others come much later. The first vehicle of each
+// kind is parked at stand 0, and the second at stand 5.
+pub fn ramp_with(first: [Flight]) -> Ramp {
+  flights =
+    arrays.filled_by<6, Flight>(stand => first.get(stand) else flight(100 + 10 * stand, 200))
+  Ramp(flights, [0, 5, 0, 5, 0, 5])
+}
+
+pub fn pass(edit ramp: Ramp, minutes: Int) {
+  for _ in 0..minutes { ramp = ramp.after_minute() }
+}

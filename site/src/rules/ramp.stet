@@ -1,0 +1,167 @@
+// The whole ramp at one minute: an aircraft for each stand, and the vehicles that they share.
+import arrays
+import ./tasks { Equipment, Task }
+import ./turn { Flight, Minutes, Turn }
+import ./vehicle { Stand, Unit, Vehicle, stand_count }
+
+pub type Ramp { pub readonly now: Int, turns: [Turn; 6], vehicles: [Vehicle; 6] }
+  claim @now >= 0
+  // A stand never has two vehicles of one kind.
+  claim every a: Unit {
+    every b: Unit {
+      every stand: Stand {
+        if @is_sent(a, stand) and @is_sent(b, stand) and a.equipment == b.equipment { a == b }
+      }
+    }
+  }
+  // No vehicle is tied up at a stand that has nothing left for it to do.
+  claim every unit: Unit {
+    every stand: Stand {
+      if @is_sent(unit, stand) { @turn(stand).next_task(unit.equipment) is not none }
+    }
+  }
+
+// `parked` has the stand at which each vehicle begins, in Unit's order.
+pub fn Ramp.new(flights: [Flight; 6], parked: [Stand; 6]) -> Ramp {
+  Ramp {
+    now: 0,
+    turns: arrays.map(flights, flight => Turn(flight)),
+    vehicles: arrays.map(parked, place => Vehicle { place }),
+  }
+}
+
+pub fn Ramp.turn(self, stand: Stand) -> read Turn { @turns[stand] }
+pub fn Ramp.vehicle(self, unit: Unit) -> Vehicle { @vehicles[Int(unit)] }
+
+pub fn Ramp.is_sent(self, unit: Unit, stand: Stand) -> Bool { @vehicle(unit).duty == :sent(stand) }
+
+pub fn Ramp.is_over(self) -> Bool { @turns.all(turn => turn.departed_at is not none) }
+pub fn Ramp.total_delay(self) -> Int { @turns.sum(turn => turn.delay()) }
+
+// The vehicle of this kind that has been sent to the stand, whether or not it has got there.
+pub fn Ramp.unit_for(self, stand: Stand, equipment: Equipment) -> Unit? {
+  claim match result {
+    some(unit) => unit.equipment == equipment and @is_sent(unit, stand)
+    none => every unit: Unit { not (unit.equipment == equipment and @is_sent(unit, stand)) }
+  }
+
+  Unit.all.first_where(unit => unit.equipment == equipment and @is_sent(unit, stand))
+}
+
+// The kinds of vehicle that were sent to this stand and have got there.
+fn Ramp.present_at(self, stand: Stand) -> List<Equipment> {
+  claim every equipment: Equipment {
+    result.has(equipment) == any unit: Unit {
+      unit.equipment == equipment and @vehicle(unit).is_serving(stand)
+    }
+  }
+
+  Unit.all.filter(unit => @vehicle(unit).is_serving(stand)).map(unit => unit.equipment)
+}
+
+// Whether the task gets worked on in the coming minute.
+pub fn Ramp.is_working(self, stand: Stand, task: Task) -> Bool {
+  @turn(stand).can_work(task, @now, @present_at(stand))
+}
+
+// The requirements' rule for when a task may be worked on, written without the helpers above.
+spec fn may_work(ramp: Ramp, stand: Stand, task: Task) -> Bool {
+  turn = ramp.turns[stand]
+  has_vehicle = task.equipment is none or any unit: Unit {
+    task.equipment == unit.equipment
+      and ramp.vehicles[Int(unit)] == Vehicle { place: stand, duty: :sent(stand) }
+  }
+
+  ramp.now >= turn.arrives_at
+    and (task != :clean or ramp.now >= turn.flight.cleaners_at)
+    and has_vehicle
+    and every earlier: Task {
+      if turn.waits_for(task, earlier) { turn.is_done(earlier) }
+    }
+}
+
+// The ramp a minute later. This is the only way that work gets done or a vehicle moves.
+pub fn Ramp.after_minute(self) -> Ramp {
+  claim result.now == @now + 1
+
+  // An unfinished task gains a minute of work if it may be worked on, and otherwise it gains none.
+  claim every stand: Stand {
+    every task: Task {
+      result.turn(stand).minutes_worked(task)
+        == @turn(stand).minutes_worked(task)
+          + if may_work(self, stand, task) and not @turn(stand).is_done(task) { 1 } else { 0 }
+    }
+  }
+
+  // A vehicle gets one stand nearer to where it was sent, and any other stays put.
+  claim every unit: Unit {
+    match @vehicle(unit).duty {
+      :sent(stand) => result.vehicle(unit).drive_time(stand)
+          == max(@vehicle(unit).drive_time(stand) - 1, 0)
+        and result.vehicle(unit).drive_time(@vehicle(unit).place) <= 1
+      else => result.vehicle(unit).place == @vehicle(unit).place
+    }
+  }
+
+  turns = arrays.filled_by<6, Turn>(stand => @turns[stand].after_minute(@now, @present_at(stand)))
+  vehicles = arrays.map(Unit.all, unit => @vehicle_after_minute(unit, turns))
+  Ramp { now: @now + 1, turns, vehicles }
+}
+
+// `later` has the turns at the end of the minute. A vehicle whose task is finished by then is
+// freed.
+fn Ramp.vehicle_after_minute(self, unit: Unit, later: [Turn; 6]) -> Vehicle {
+  vehicle = @vehicle(unit).after_minute(@now)
+  :sent(stand) = vehicle.duty else return vehicle
+  task = @turn(stand).next_task(unit.equipment) else return vehicle
+  if later[stand].is_done(task) { Vehicle { ..vehicle, duty: :free } } else { vehicle }
+}
+
+pub fn Ramp.can_send(self, unit: Unit, stand: Stand) -> Bool {
+  @vehicle(unit).duty is not :broken(_) and @turn(stand).next_task(unit.equipment) is not none
+}
+
+// Sending a vehicle, or stopping one, takes no time, does no work and puts it nowhere new.
+spec fn only_duties_differ(before: Ramp, after: Ramp) -> Bool {
+  after.now == before.now
+    and after.turns == before.turns
+    and every unit: Unit { after.vehicle(unit).place == before.vehicle(unit).place }
+}
+
+// Sends a vehicle, even away from a task that it has begun. It takes over from any other of its
+// kind that was sent there.
+pub fn Ramp.send(edit self, unit: Unit, stand: Stand) {
+  claim only_duties_differ(old self, self)
+  claim if (old self).can_send(unit, stand) { @is_sent(unit, stand) } else { self == old self }
+
+  if not @can_send(unit, stand) { return }
+  if @unit_for(stand, unit.equipment) is some(other) { @vehicles[Int(other)].duty = :free }
+  @vehicles[Int(unit)].duty = :sent(stand)
+}
+
+pub fn Ramp.release(edit self, unit: Unit) {
+  claim only_duties_differ(old self, self)
+
+  if @vehicle(unit).duty is :sent(_) { @vehicles[Int(unit)].duty = :free }
+}
+
+// The vehicle stops where it is. Its task keeps the work that was done, and needs another vehicle.
+pub fn Ramp.break_down(edit self, unit: Unit, minutes: Minutes) {
+  claim only_duties_differ(old self, self)
+  claim @vehicle(unit).duty is :broken(until) and until >= @now + minutes
+
+  repaired_at = if @vehicle(unit).duty is :broken(until) { until } else { @now }
+  @vehicles[Int(unit)].duty = :broken(max(repaired_at, @now + minutes))
+}
+
+// Puts off the arrival of an aircraft that isn't here yet.
+pub fn Ramp.postpone(edit self, stand: Stand, minutes: Minutes) {
+  claim @now == old @now and @vehicles == old @vehicles
+  claim every other: Stand {
+    every task: Task {
+      @turn(other).minutes_worked(task) == (old self).turn(other).minutes_worked(task)
+    }
+  }
+
+  if @now < @turns[stand].arrives_at { @turns[stand] = @turns[stand].postponed(minutes) }
+}
