@@ -1,0 +1,83 @@
+// Spare time: how many more minutes a task can lose before its flight has to leave late.
+// It supposes that no task waits for a vehicle from now on, so it counts down while one does.
+import ./tasks { Equipment, Task }
+import ./turn { Turn }
+
+// The soonest that the task can be finished, which is `now` if it already is.
+fn earliest_finish(turn: Turn, now: Int, task: Task) -> Int {
+  if task != :push { return finish_before_pushback(turn, now, task) }
+  bags = finish_before_pushback(turn, now, :load)
+  cabin = finish_before_pushback(turn, now, turn.second_at_door())
+  fuel = finish_before_pushback(turn, now, :fuel)
+  finish_from(turn, max(bags, max(cabin, fuel)), :push)
+}
+
+fn finish_before_pushback(turn: Turn, now: Int, task: Task) -> Int {
+  unblocked_at = if task == :load {
+    finish_from(turn, now, :unload)
+  } else if task == turn.second_at_door() {
+    finish_from(turn, now, turn.first_at_door())
+  } else {
+    now
+  }
+
+  finish_from(turn, unblocked_at, task)
+}
+
+fn finish_from(turn: Turn, start: Int, task: Task) -> Int {
+  if turn.is_done(task) { start } else { max(start, turn.opens_at(task)) + turn.minutes_left(task) }
+}
+
+// The work that can't begin until this task is finished, along the longest way to the departure.
+fn work_after(turn: Turn, task: Task) -> Int {
+  pushback = turn.minutes_left(:push)
+  match task {
+    :push => 0
+    :unload => turn.minutes_left(:load) + pushback
+    _ if task == turn.first_at_door() => turn.minutes_left(turn.second_at_door()) + pushback
+    else => pushback
+  }
+}
+
+// It's negative when the flight is bound to be that many minutes late because of this task.
+pub fn spare(turn: Turn, now: Int, task: Task) -> Int {
+  turn.flight.due_out - work_after(turn, task) - earliest_finish(turn, now, task)
+}
+
+// The task that decides the departure is the one with the least spare time. Those that follow it
+// have just as little, so a tie goes to a task that's waiting for no other.
+pub fn deciding_task(turn: Turn, now: Int) -> Task? {
+  claim (result is none) == (turn.departed_at is not none)
+  claim if result is some(deciding) {
+    not turn.is_done(deciding) and every task: Task {
+      turn.is_done(task) or spare(turn, now, deciding) <= spare(turn, now, task)
+    }
+  }
+
+  unfinished = Task.all.filter(task => not turn.is_done(task))
+  unfinished.min_by(task => (spare(turn, now, task), turn.blocker(task) is not none))
+}
+
+// The pushback's spare time is the flight's. A minute never adds to it, so it's no false alarm, and
+// with every vehicle on hand a minute takes nothing from it, so it's no false hope.
+pub proof fn the_flights_spare_time_is_exact(turn: Turn, now: Size, present: [Equipment]) {
+  require turn.departed_at is none
+
+  spec before = spare(turn, now, :push)
+  spec after = spare(turn.after_minute(now, present), now + 1, :push)
+  claim after <= before
+  claim if every equipment: Equipment { present.has(equipment) } { after == before }
+}
+
+// A task that has time to spare can safely be kept waiting, and one that has none can't.
+pub proof fn a_wait_uses_up_spare_time(turn: Turn, now: Size, present: [Equipment]) {
+  require turn.departed_at is none
+  require spare(turn, now, :push) >= 0
+
+  spec is_still_on_time = spare(turn.after_minute(now, present), now + 1, :push) >= 0
+  claim is_still_on_time == every task: Task {
+    if turn.is_ready(task, now) and not turn.can_work(task, now, present) {
+      spare(turn, now, task) > 0
+    }
+  }
+}

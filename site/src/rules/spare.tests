@@ -1,0 +1,38 @@
+import ./helpers { flight }
+import ./turn { Flight }
+
+fn spares(turn: Turn, now: Int) -> List<Int> { Task.all.map(task => spare(turn, now, task)) }
+
+fn worked(take start: Turn, minutes: Int, present: [Equipment]) -> Turn {
+  var turn = start
+  for now in 0..minutes { turn = turn.after_minute(now, present) }
+  turn
+}
+
+// The bags take 7 minutes, the cabin 5 and the fuel 5, and then the pushback takes 2.
+test "spare time allows for the work that has to follow" {
+  turn = Turn(flight(0, 12))
+  expect spares(turn, 0) == [3, 3, 5, 5, 5, 3]
+  expect deciding_task(turn, 0) == some(:unload)
+}
+
+test "spare time counts from the arrival, and not from now" {
+  expect spares(Turn(flight(10, 22)).postponed(4), 0) == [-1, -1, 1, 1, 1, -1]
+}
+
+test "late cleaners leave the caterers time to spare" {
+  turn = Turn(Flight { ..flight(0, 12), cleaners_at: 6 })
+  expect spares(turn, 0) == [3, 3, 1, 5, 5, 1]
+  expect deciding_task(turn, 0) == some(:clean)
+}
+
+test "a task that's kept waiting takes over the departure" {
+  early = worked(Turn(flight(0, 12)), 1, [:loader])
+  expect deciding_task(early, 1) == some(:unload)
+  late = worked(Turn(flight(0, 12)), 6, [:loader])
+  expect deciding_task(late, 6) == some(:fuel) and spare(late, 6, :fuel) == -1
+}
+
+test "nothing decides a flight that has left" {
+  expect deciding_task(worked(Turn(flight(0, 12)), 9, Equipment.all), 9) is none
+}
