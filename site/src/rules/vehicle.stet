@@ -5,6 +5,8 @@ pub const stand_count = 6
 
 pub type Stand = Int where 0 <= it < stand_count
 
+pub const stands: [Stand; 6] = [0, 1, 2, 3, 4, 5]
+
 pub table Unit | label: Str | tag: Str | equipment: Equipment {
   loader_1     | "Loader 1" | "L1"     | :loader
   loader_2     | "Loader 2" | "L2"     | :loader
