@@ -1,6 +1,8 @@
 // Small ramps for the rules' tests, whose answers can be worked out by hand.
 import arrays
 import ./ramp { Ramp }
+import ./scenario { ScenarioId, scenario }
+import ./shift { Command, Shift }
 import ./turn { Flight }
 
 // With every vehicle on hand, it's ready to push back after 7 minutes, and gone after 9.
@@ -18,4 +20,21 @@ pub fn ramp_with(first: [Flight]) -> Ramp {
 
 pub fn pass(edit ramp: Ramp, minutes: Int) {
   for _ in 0..minutes { ramp = ramp.after_minute() }
+}
+
+// What a coordinator might do next, wisely or not.
+pub type Step = give(Command) | follow_advice | pass(Pause)
+pub type Pause = Int where 1 <= it <= 15
+
+pub fn worked(id: ScenarioId, steps: [Step]) -> Shift {
+  var shift = Shift(scenario(id))
+  for step in steps {
+    match step {
+      :give(command) => shift.give(command)
+      :follow_advice => shift.follow_advice()
+      :pass(minutes) => for _ in 0..minutes { shift.tick() }
+    }
+  }
+
+  shift
 }

@@ -1,0 +1,35 @@
+// What will happen if every recommendation is followed from now on, and nothing else goes wrong.
+// A forecast is only given a Ramp, so it can't know of the surprises that are still to come.
+import ./advice { follow }
+import ./ramp { Ramp }
+import ./vehicle { Stand, Unit }
+
+// The ramp at each minute from now until the last aircraft has left.
+pub fn play_out(take start: Ramp) -> List<Ramp> {
+  var ramp = start, minutes = List<Ramp>()
+  while not ramp.is_over() {
+    follow(edit ramp)
+    minutes.push(ramp)
+    ramp = ramp.after_minute()
+  }
+
+  minutes.push(ramp)
+  minutes
+}
+
+pub fn expected_delay(take start: Ramp) -> Int {
+  var ramp = start
+  while not ramp.is_over() {
+    follow(edit ramp)
+    ramp = ramp.after_minute()
+  }
+
+  ramp.total_delay()
+}
+
+// The minutes that a move would add to the shift's expected delay. It's negative for a saving.
+pub fn effect_of(ramp: Ramp, unit: Unit, stand: Stand) -> Int {
+  var moved = ramp
+  moved.send(unit, stand)
+  expected_delay(moved) - expected_delay(ramp)
+}

@@ -1,0 +1,41 @@
+import ./helpers { Step, worked }
+import ./scenario { ScenarioId }
+
+test "replaying the orders gives the same shift" (id: ScenarioId, steps: List<Step>) {
+  shift = worked(id, steps)
+  expect replay(shift.scenario, shift.orders, shift.ramp.now) == shift
+}
+
+test "a surprise comes at its own minute" {
+  expect worked(:morning, [:pass(15), :pass(1)]).ramp.vehicle(:fueler_1).duty == :free
+  expect worked(:morning, [:pass(15), :pass(2)]).ramp.vehicle(:fueler_1).duty == :broken(29)
+}
+
+test "undo takes back the last order, and the time since" {
+  before: List<Step> = [:give(:send(:tug_1, 0)), :pass(3), :give(:send(:tug_2, 5))]
+  shift = worked(:morning, before + [:give(:report_fault(:tug_1)), :pass(5)])
+  expect shift.undone() == worked(:morning, before)
+}
+
+test "winding back drops that minute's orders too" {
+  shift = worked(:morning, [:follow_advice, :pass(9), :follow_advice, :pass(5)])
+  expect shift.rewound_to(9) == worked(:morning, [:follow_advice, :pass(9)])
+}
+
+test "an order that changes nothing isn't recorded" {
+  shift =
+    worked(:morning, [:give(:send(:tug_1, 0)), :give(:send(:tug_1, 0)), :give(:release(:tug_2))])
+  expect shift.orders.size == 1
+}
+
+test "the relief finishes a shift in which nothing was sent" {
+  expect not replay(scenario.scenario(:morning), [], 179).ramp.is_over()
+  expect replay(scenario.scenario(:morning), [], 180).ramp.is_over()
+  expect replay(scenario.scenario(:morning), [], Int.max_value()).ramp.is_over()
+}
+
+test "no orders can stop the aircraft from leaving in the end" (id: ScenarioId, steps: List<Step>) {
+  timeline = worked(id, steps).timeline()
+  expect timeline[timeline.size - 1].is_over()
+  for minute, ramp in timeline { expect ramp.now == minute }
+}
