@@ -1,6 +1,7 @@
 import ./helpers { flight, ramp_with }
 import ./scenario { Scenario, ScenarioId, scenario }
 import ./shift { Shift, on_autopilot }
+import ./vehicle { stands }
 
 test "the forecast comes true if nothing goes wrong" (id: ScenarioId) {
   calm = Scenario { ..scenario(id), surprises: [] }
@@ -16,4 +17,28 @@ test "sending a tug ahead saves its drive, and sending the loader away costs mor
   expect effect_of(ramp, :tug_1, 2) == -2
   expect effect_of(ramp, :loader_1, 2) == 0
   expect effect_of(ramp, :loader_1, 0) == 1
+}
+
+// Works a shift as the console would, but first makes any move that the forecast says is a saving.
+fn worked_with_foresight(id: ScenarioId) -> Shift {
+  var shift = Shift(scenario(id))
+  while not shift.ramp.is_over() {
+    for unit in Unit.all {
+      best = stands.min_by(stand => effect_of(shift.ramp, unit, stand)) else continue
+      if effect_of(shift.ramp, unit, best) < 0 { shift.give(:send(unit, best)) }
+    }
+
+    shift.follow_advice()
+    shift.tick()
+  }
+
+  shift
+}
+
+test "a coordinator who thinks ahead can beat the console on each named shift" {
+  set_time_limit(120s)
+  for id in [ScenarioId.morning, :midday, :evening] {
+    expect worked_with_foresight(id).ramp.total_delay()
+      < on_autopilot(scenario(id)).ramp.total_delay()
+  }
 }

@@ -60,12 +60,12 @@ fn morning() -> Scenario {
     summary: "Well spaced arrivals and one breakdown. A good place to learn.",
     starts_at: 6 * 60,
     flights: [
-      flight("KV 204", "Oslo", (0, 34), medium_haul),
-      flight("TN 881", "Porto", (14, 52), medium_haul),
-      flight("AU 317", "Athens", (0, 44), long_haul),
-      flight("KV 562", "Bergen", (6, 36), short_haul),
-      flight("MR 140", "Krakow", (32, 64), short_haul),
-      flight("TN 925", "Naples", (26, 66), medium_haul),
+      flight("KV 204", "Oslo", (0, 35), medium_haul),
+      flight("TN 881", "Porto", (14, 54), medium_haul),
+      flight("AU 317", "Athens", (0, 46), long_haul),
+      flight("KV 562", "Bergen", (6, 40), short_haul),
+      flight("MR 140", "Krakow", (32, 70), short_haul),
+      flight("TN 925", "Naples", (26, 68), medium_haul),
     ],
     surprises: [breakdown(17, :fueler_1, 12), late(22, 4, 5)],
   }
@@ -79,10 +79,10 @@ fn midday() -> Scenario {
     flights: [
       flight("AU 452", "Lisbon", (0, 36), medium_haul),
       flight("MR 718", "Tenerife", (10, 62), long_haul),
-      flight("KV 330", "Dublin", (0, 28), short_haul),
-      flight("TN 106", "Vienna", (20, 58), short_haul, cleaners_at: 43),
+      flight("KV 330", "Dublin", (0, 26), short_haul),
+      flight("TN 106", "Vienna", (20, 62), short_haul, cleaners_at: 49),
       flight("AU 609", "Malaga", (5, 48), medium_haul),
-      flight("MR 273", "Riga", (16, 62), medium_haul),
+      flight("MR 273", "Riga", (16, 70), medium_haul),
     ],
     surprises: [late(7, 1, 4), breakdown(21, :loader_2, 10), breakdown(47, :tug_1, 12)],
   }
@@ -95,10 +95,10 @@ fn evening() -> Scenario {
     starts_at: 19 * 60 + 30,
     flights: [
       flight("TN 740", "Madrid", (6, 44), medium_haul),
-      flight("KV 918", "Reykjavik", (0, 42), long_haul),
+      flight("KV 918", "Reykjavik", (0, 36), long_haul),
       flight("MR 055", "Geneva", (10, 42), short_haul),
       flight("AU 821", "Cairo", (22, 72), long_haul, cleaners_at: 34),
-      flight("KV 476", "Prague", (0, 30), short_haul),
+      flight("KV 476", "Prague", (0, 19), short_haul),
       flight("TN 392", "Sofia", (18, 60), medium_haul),
     ],
     surprises: [
