@@ -1,0 +1,12 @@
+// The shift that's on the console, and all that follows from it.
+import ./rules/scenario { scenario }
+import ./rules/shift { Shift }
+import ./words
+
+pub var shift = Shift(scenario(:morning))
+
+pub live ramp = @shift.ramp
+
+pub fn time(minute: Int) -> Text { words.time_of_day(@shift.scenario.starts_at, minute) }
+
+pub fn tick() { @shift.tick() }

@@ -1,0 +1,41 @@
+// The bar along the top, with the clock and its controls.
+import icons { Icon }
+import ../clock { Speed }
+import ../console
+
+pub view TopBar() {
+  <header>
+    <div class="title">
+      <img src="/icon.svg" alt="" width="32" height="32"/>
+      <h1>"Ramp Dispatch"</h1>
+    </div>
+    <ClockControls/>
+  </header>
+}
+
+view ClockControls() {
+  live is_over = console.ramp.is_over()
+
+  <div class="controls">
+    <p class="clock figure" class.ticking={clock.is_ticking} role="timer">
+      {console.time(console.ramp.now)}
+    </p>
+    <button class="play" disabled={@is_over} on.click={clock.toggle()}>
+      if clock.is_playing and not @is_over {
+        <Icon name={icons.pause}/>
+        "Pause"
+      } else {
+        <Icon name={icons.play}/>
+        "Play"
+      }
+    </button>
+    <button disabled={@is_over} on.click={clock.step()}>"+1 min"</button>
+    <div class="segmented" role="group" aria-label="Speed">
+      for speed in Speed.all {
+        <button aria-pressed={speed == clock.speed} on.click={clock.set_speed(speed)}>
+          {speed.label}
+        </button>
+      }
+    </div>
+  </div>
+}
