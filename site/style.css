@@ -3,6 +3,10 @@
 @palette { color: #f7c531; gray: cool }
 
 :root {
+  --background: #0e1218;
+  --card: #161b24;
+  --popover: #1b212c;
+  --border: #2a3341;
   --font-size: 14px;
   --radius: 8px;
   --font-figures: ui-monospace, "SF Mono", "Cascadia Mono", "Liberation Mono", monospace;
@@ -11,8 +15,6 @@
   --tight: #ffb057;
   --late: #ff7078;
 }
-
-body { background: #0e1218; }
 
 /* Each kind of vehicle keeps its color wherever it, or one of its tasks, appears. */
 .kind-loader { --kind: #5cb8ff; }
@@ -27,8 +29,8 @@ body { background: #0e1218; }
 .figure { font-family: var(--font-figures); font-variant-numeric: tabular-nums; }
 
 .panel {
-  background: #161b24;
-  border: 1px solid #262e3b;
+  background: var(--card);
+  border: 1px solid var(--border);
   border-radius: 10px;
 }
 

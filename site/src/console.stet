@@ -6,6 +6,10 @@ import ./words
 pub var shift = Shift(scenario(:morning))
 
 pub live ramp = @shift.ramp
+pub live timeline = @shift.timeline()
+
+// The ramp as it's expected to be when the last aircraft has left.
+pub live outcome = @timeline[@timeline.size - 1]
 
 pub fn time(minute: Int) -> Text { words.time_of_day(@shift.scenario.starts_at, minute) }
 

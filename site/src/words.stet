@@ -1,4 +1,8 @@
 // How the console words its times and figures.
+import ./rules/activity { activity }
+import ./rules/ramp { Ramp }
+import ./rules/tasks { Task }
+import ./rules/vehicle { Stand, Unit }
 
 const minutes_a_day = 24 * 60
 
@@ -10,3 +14,53 @@ pub fn time_of_day(starts_at: Int, minute: Int) -> Text {
 
 expect time_of_day(6 * 60, 65) == "07:05"
 expect time_of_day(23 * 60 + 30, 31) == "00:01"
+
+pub fn signed(minutes: Int) -> Text {
+  if minutes > 0 { "+{minutes}" } else if minutes < 0 { "−{-minutes}" } else { "0" }
+}
+
+pub fn lateness(delay: Int) -> Text {
+  if delay == 0 { "On time" } else { "{delay} min late" }
+}
+
+pub fn outlook(delay: Int) -> Text { "Est. {lateness(delay).lower_ascii()}" }
+
+// These two are the ends of class names in style.css.
+pub table tone(spare: Int) -> Literal {
+  ..=-1 => "late"
+  0..=4 => "tight"
+  else  => "good"
+}
+
+pub table kind(task: Task) -> Literal {
+  :unload or :load => "loader"
+  :clean or :cater => "crew"
+  :fuel            => "fuel_truck"
+  :push            => "tug"
+}
+
+// What a task is doing, in a few words for its flight's card.
+pub fn status(ramp: Ramp, stand: Stand, task: Task, starts_at: Int) -> Text {
+  turn = ramp.turn(stand)
+  doing = activity(ramp, stand, task)
+  if ramp.unit_on(stand, task) is some(unit) {
+    if doing == :working { return "{unit.tag} · {turn.minutes_left(task)} min left" }
+    return whereabouts(ramp, unit, stand)
+  }
+
+  match doing {
+    :done => "done"
+    :working => "{turn.minutes_left(task)} min left"
+    :waiting(:late_cleaners) => "crew due {time_of_day(starts_at, turn.flight.cleaners_at)}"
+    :waiting(:late_arrival) => "takes {turn.length(task)} min"
+    :waiting(_) => "needs a {task.equipment?.label else "vehicle"}"
+    :behind(_) if task == :push => "after all the rest"
+    :behind(_) if task == turn.second_at_door() => "waits for the door"
+    :behind(earlier) => "after {earlier.label.lower_ascii()}"
+  }
+}
+
+fn whereabouts(ramp: Ramp, unit: Unit, stand: Stand) -> Text {
+  drive = ramp.vehicle(unit).drive_time(stand)
+  if drive == 0 { "{unit.tag} standing by" } else { "{unit.tag} is {drive} min away" }
+}

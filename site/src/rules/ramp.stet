@@ -48,6 +48,12 @@ pub fn Ramp.unit_for(self, stand: Stand, equipment: Equipment) -> Unit? {
   Unit.all.first_where(unit => unit.equipment == equipment and @is_sent(unit, stand))
 }
 
+// The vehicle that has been sent to do this task.
+pub fn Ramp.unit_on(self, stand: Stand, task: Task) -> Unit? {
+  equipment = try task.equipment
+  if @turn(stand).next_task(equipment) == task { @unit_for(stand, equipment) } else { none }
+}
+
 // The kinds of vehicle that were sent to this stand and have got there.
 fn Ramp.present_at(self, stand: Stand) -> List<Equipment> {
   claim every equipment: Equipment {

@@ -8,7 +8,7 @@ header {
   justify-content: space-between;
   gap: 8px 24px;
   padding: 10px 0;
-  background: #0e1218;
+  background: var(--background);
 }
 
 .title, .controls { display: flex; align-items: center; gap: 8px; }

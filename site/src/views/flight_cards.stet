@@ -1,0 +1,70 @@
+// A card for each flight, under its stand, with every task's spare time.
+import icons { Icon }
+import ../console
+import ../rules/activity { activity }
+import ../rules/spare { deciding_task, spare }
+import ../rules/tasks { Task }
+import ../rules/vehicle { Stand, stands }
+import ../words
+
+pub view FlightCards() {
+  <section class="cards" aria-label="Flights">
+    for stand in stands { <FlightCard stand={stand}/> }
+  </section>
+}
+
+view FlightCard(stand: Stand) {
+  live turn = console.ramp.turn(stand)
+  live deciding = deciding_task(@turn, console.ramp.now)
+  live delay = console.outcome.turn(stand).delay()
+  live has_left = @turn.departed_at is not none
+
+  <article class="flight panel" class.gone={@has_left} id="flight-{stand + 1}">
+    <header>
+      <h2>{@turn.flight.code}</h2>
+      <span class="due figure">{console.time(@turn.flight.due_out)}</span>
+      <span class="destination">{@turn.flight.destination}</span>
+      <span class="outlook" class.tone-good={@delay == 0} class.tone-late={@delay > 0}>
+        {if @has_left { words.lateness(@delay) } else { words.outlook(@delay) }}
+      </span>
+    </header>
+    <p class="captions">
+      <span>
+        if @has_left { "Left stand {stand + 1}" } else { "Stand {stand + 1}" }
+      </span>
+      if not @has_left { <span>"Spare"</span> }
+    </p>
+    <ul>
+      for task in Task.all {
+        <TaskRow stand={stand} task={task} is_deciding={@deciding == task}/>
+      }
+    </ul>
+  </article>
+}
+
+view TaskRow(stand: Stand, task: Task, is_deciding: Bool) {
+  live ramp = console.ramp
+  live turn = @ramp.turn(stand)
+  live is_unserved =
+    activity(@ramp, stand, task) is :waiting(:all_busy(_) | :breakdown(_) | :not_sent(_))
+
+  <li
+    class="kind-{words.kind(task)}"
+    class.deciding={is_deciding}
+    class.done={@turn.is_done(task)}
+    class.unserved={@is_unserved}
+    style.--progress="{100 * @turn.minutes_worked(task) / @turn.length(task)}%"
+  >
+    <span class="name">
+      <b>{task.label}</b>
+      if is_deciding { <mark>"decides"</mark> }
+    </span>
+    <span class="doing">{words.status(@ramp, stand, task, console.shift.scenario.starts_at)}</span>
+    if @turn.is_done(task) {
+      <span class="spare"><Icon name={icons.check}/></span>
+    } else {
+      minutes = spare(@turn, @ramp.now, task)
+      <span class="spare figure tone-{words.tone(minutes)}">{words.signed(minutes)}</span>
+    }
+  </li>
+}
