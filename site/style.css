@@ -34,6 +34,26 @@
   border-radius: 10px;
 }
 
+/* A vehicle's short name, in its color. */
+.unit-tag {
+  display: inline-grid;
+  place-items: center;
+  flex: none;
+  width: 30px;
+  height: 22px;
+  border-radius: 5px;
+  background: var(--kind);
+  color: var(--background);
+  font-size: 12px;
+  font-weight: 800;
+}
+
 @media (prefers-reduced-motion: reduce) {
   * { transition: none !important; animation: none !important; }
 }
+
+/* The panel where decisions are made. Its height is fixed, so that nothing below it jumps about. */
+.desk { display: flex; flex-direction: column; gap: 8px; height: 392px; padding: 12px; outline: none; }
+.desk h2 { margin: 0; font-size: 1.1rem; }
+.desk header p { margin: 2px 0 0; color: var(--muted-foreground); font-size: 12.5px; line-height: 1.35; }
+.desk ul { flex: 1; min-height: 0; margin: 0; padding: 0; overflow-y: auto; list-style: none; }

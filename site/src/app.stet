@@ -2,6 +2,7 @@
 import ./clock
 import ./views/apron { Apron }
 import ./views/flight_cards { FlightCards }
+import ./views/recommendations { Recommendations }
 import ./views/top_bar { TopBar }
 
 view Page() {
@@ -9,6 +10,7 @@ view Page() {
     <TopBar/>
     <main>
       <Apron/>
+      <aside aria-label="Dispatch"><Recommendations/></aside>
       <FlightCards/>
     </main>
   </div>

@@ -4,6 +4,7 @@ with test_tabs
 
 test "the clock runs at the chosen speed until it's paused" {
   tab = open_tab("/")
+  tab.click("Send without asking")
   tab.click("Play")
   wait(3100ms)
   expect tab.texts(css(".clock")) == ["06:02"]
@@ -17,6 +18,7 @@ test "the clock runs at the chosen speed until it's paused" {
 
 test "stepping a minute stops the clock" {
   tab = open_tab("/")
+  tab.click("Send all")
   tab.click("Play")
   tab.click("+1 min")
   wait(10s)

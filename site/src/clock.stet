@@ -1,5 +1,6 @@
-// Runs the shift's clock.
+// Runs the shift's clock, and holds it while the coordinator has something to decide.
 import ./console
+import ./rules/advice { Move }
 
 pub table Speed | label: Str | minute_ms: Int {
   slow          | "1×"       | 1500
@@ -10,21 +11,44 @@ pub table Speed | label: Str | minute_ms: Int {
 pub var speed = Speed.slow
 pub var is_playing = false
 
-pub live is_ticking = @is_playing and not console.ramp.is_over()
+// Whether the console follows its own recommendations without asking.
+pub var is_automatic = false
+
+// The recommendations that the coordinator has seen and put off.
+var put_off: List<Move> = []
+
+pub live is_asking =
+  not @is_automatic and console.recommendations.any(move => not @put_off.has(move))
+
+pub live is_ticking = @is_playing and not @is_asking and not console.ramp.is_over()
 
 task run_clock {
   run while @is_ticking
 
   loop {
     await sleep(Duration.from_ms(@speed.minute_ms))
-    console.tick()
+    pass_minute()
   }
+}
+
+fn pass_minute() {
+  // An order or an undo may have left recommendations since the last minute.
+  if @is_automatic { console.follow_advice() }
+  console.tick()
+  if @is_automatic { console.follow_advice() }
+  @put_off = @put_off.filter(move => console.recommendations.has(move))
 }
 
 pub fn set_speed(chosen: Speed) { @speed = chosen }
 pub fn toggle() { @is_playing = not @is_playing }
+pub fn put_off_advice() { @put_off = console.recommendations }
 
 pub fn step() {
   @is_playing = false
-  console.tick()
+  pass_minute()
+}
+
+pub fn set_automatic(is_on: Bool) {
+  @is_automatic = is_on
+  if is_on { console.follow_advice() }
 }

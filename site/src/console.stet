@@ -1,11 +1,13 @@
 // The shift that's on the console, and all that follows from it.
+import ./rules/advice
 import ./rules/scenario { scenario }
-import ./rules/shift { Shift }
+import ./rules/shift { Command, Shift }
 import ./words
 
 pub var shift = Shift(scenario(:morning))
 
 pub live ramp = @shift.ramp
+pub live recommendations = advice.recommend(@ramp)
 pub live timeline = @shift.timeline()
 
 // The ramp as it's expected to be when the last aircraft has left.
@@ -14,3 +16,5 @@ pub live outcome = @timeline[@timeline.size - 1]
 pub fn time(minute: Int) -> Text { words.time_of_day(@shift.scenario.starts_at, minute) }
 
 pub fn tick() { @shift.tick() }
+pub fn give(command: Command) { @shift.give(command) }
+pub fn follow_advice() { @shift.follow_advice() }

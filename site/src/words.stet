@@ -64,3 +64,7 @@ fn whereabouts(ramp: Ramp, unit: Unit, stand: Stand) -> Text {
   drive = ramp.vehicle(unit).drive_time(stand)
   if drive == 0 { "{unit.tag} standing by" } else { "{unit.tag} is {drive} min away" }
 }
+
+pub fn drive(minutes: Int) -> Text {
+  if minutes == 0 { "at the stand" } else { "{minutes} min drive" }
+}

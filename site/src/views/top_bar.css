@@ -19,3 +19,6 @@ h1 { margin: 0 4px 0 2px; font-size: 1.2rem; white-space: nowrap; }
 .clock.ticking { color: var(--paint); }
 
 .play { min-width: 6.2em; }
+
+.state { min-width: 7.5em; margin: 0; color: var(--muted-foreground); text-align: right; }
+.state.held { color: var(--paint); font-weight: 600; }

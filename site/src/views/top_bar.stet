@@ -17,6 +17,7 @@ view ClockControls() {
   live is_over = console.ramp.is_over()
 
   <div class="controls">
+    <p class="state" class.held={clock.is_playing and not clock.is_ticking}>{state()}</p>
     <p class="clock figure" class.ticking={clock.is_ticking} role="timer">
       {console.time(console.ramp.now)}
     </p>
@@ -38,4 +39,9 @@ view ClockControls() {
       }
     </div>
   </div>
+}
+
+fn state() -> Str {
+  if console.ramp.is_over() { return "Shift over" }
+  if clock.is_ticking { "Running" } else if clock.is_playing { "Waiting for you" } else { "Paused" }
 }

@@ -1,0 +1,76 @@
+// The moves that the console recommends, to accept or put off.
+import icons { Icon }
+import ../clock
+import ../console
+import ../rules/advice { Move }
+import ../words
+
+pub view Recommendations() {
+  <section
+    class="desk panel"
+    class.asking={clock.is_asking and clock.is_playing}
+    aria-label="Recommendations"
+    tabindex="-1"
+  >
+    <header>
+      <h2>"Recommended moves"</h2>
+      <p>"Each free vehicle goes to the ready task with the least spare time."</p>
+    </header>
+    if console.recommendations.is_empty() {
+      <NoAdvice/>
+    } else {
+      <ul class="moves">
+        for move in console.recommendations { <Recommendation move={move}/> }
+      </ul>
+      <div class="answers">
+        <button class="primary" on.click={console.follow_advice()}>"Send all"</button>
+        <button disabled={not clock.is_asking} on.click={clock.put_off_advice()}>"Not now"</button>
+      </div>
+    }
+    <label class="automatic">
+      <input
+        type="checkbox"
+        role="switch"
+        checked={clock.is_automatic}
+        on.change={clock.set_automatic(checked)}
+      />
+      "Send without asking"
+    </label>
+  </section>
+}
+
+view Recommendation(move: Move) {
+  live code = console.ramp.turn(move.job.stand).flight.code
+  live spare = move.job.spare(console.ramp)
+  live drive = console.ramp.vehicle(move.unit).drive_time(move.job.stand)
+
+  <li class="kind-{move.unit.equipment.name}">
+    <span class="unit-tag">{move.unit.tag}</span>
+    <div>
+      <b>"{move.job.task.label} {@code}"</b>
+      <small>
+        <span class="tone-{words.tone(@spare)}">"{words.signed(@spare)} spare"</span>
+        " · {words.drive(@drive)}"
+      </small>
+    </div>
+    <button
+      class="small"
+      aria-label="Send {move.unit.label} to {@code}"
+      on.click={console.give(:send(move.unit, move.job.stand))}
+    >
+      "Send"
+    </button>
+  </li>
+}
+
+view NoAdvice() {
+  <div class="quiet">
+    <Icon name={icons.radio_tower}/>
+    if console.ramp.is_over() {
+      <p>"All six aircraft have left."</p>
+    } else {
+      <p>"No free vehicle has a ready task."</p>
+      if not clock.is_playing { <p>"Press Play to run the clock."</p> }
+    }
+  </div>
+}
