@@ -23,6 +23,7 @@
 .kind-crew { --kind: #a4b1c4; }
 
 .tone-good { --tone: var(--good); }
+.tone-plain { --tone: var(--muted-foreground); }
 .tone-tight { --tone: var(--tight); }
 .tone-late { --tone: var(--late); }
 

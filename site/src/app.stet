@@ -1,6 +1,9 @@
 // An airport ramp console, which shares a few vehicles among six aircraft.
 import ./clock
+import ./picking
 import ./views/apron { Apron }
+import ./views/destinations { Destinations }
+import ./views/fleet { Fleet }
 import ./views/flight_cards { FlightCards }
 import ./views/recommendations { Recommendations }
 import ./views/top_bar { TopBar }
@@ -10,7 +13,14 @@ view Page() {
     <TopBar/>
     <main>
       <Apron/>
-      <aside aria-label="Dispatch"><Recommendations/></aside>
+      <aside aria-label="Dispatch">
+        if picking.picked is some(unit) {
+          <Destinations unit={unit} key={unit}/>
+        } else {
+          <Recommendations/>
+        }
+        <Fleet/>
+      </aside>
       <FlightCards/>
     </main>
   </div>

@@ -1,5 +1,6 @@
 // Runs the shift's clock, and holds it while the coordinator has something to decide.
 import ./console
+import ./picking
 import ./rules/advice { Move }
 
 pub table Speed | label: Str | minute_ms: Int {
@@ -20,7 +21,8 @@ var put_off: List<Move> = []
 pub live is_asking =
   not @is_automatic and console.recommendations.any(move => not @put_off.has(move))
 
-pub live is_ticking = @is_playing and not @is_asking and not console.ramp.is_over()
+pub live is_held = @is_asking or picking.picked is not none
+pub live is_ticking = @is_playing and not @is_held and not console.ramp.is_over()
 
 task run_clock {
   run while @is_ticking
@@ -45,6 +47,7 @@ pub fn put_off_advice() { @put_off = console.recommendations }
 
 pub fn step() {
   @is_playing = false
+  picking.cancel()
   pass_minute()
 }
 

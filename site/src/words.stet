@@ -68,3 +68,39 @@ fn whereabouts(ramp: Ramp, unit: Unit, stand: Stand) -> Text {
 pub fn drive(minutes: Int) -> Text {
   if minutes == 0 { "at the stand" } else { "{minutes} min drive" }
 }
+
+// `minutes` is what a move adds to the expected delay.
+pub fn effect(minutes: Int) -> Text {
+  if minutes < 0 {
+    "saves {-minutes} min"
+  } else if minutes > 0 {
+    "costs {minutes} min"
+  } else {
+    "no change"
+  }
+}
+
+pub table effect_tone(minutes: Int) -> Literal {
+  ..=-1 => "good"
+  0     => "plain"
+  else  => "late"
+}
+
+// What a vehicle is doing, for the list of equipment.
+pub fn duty(ramp: Ramp, unit: Unit) -> Text {
+  vehicle = ramp.vehicle(unit)
+  match vehicle.duty {
+    :free => "Free at stand {vehicle.place + 1}"
+    :broken(until) => "Broken, back in {until - ramp.now} min"
+    :sent(stand) => errand(ramp, unit, stand)
+  }
+}
+
+fn errand(ramp: Ramp, unit: Unit, stand: Stand) -> Text {
+  turn = ramp.turn(stand)
+  task = turn.next_task(unit.equipment) else panic("a vehicle is only sent where it has a task")
+  minutes_away = ramp.vehicle(unit).drive_time(stand)
+  if minutes_away > 0 { return "Driving to {turn.flight.code}, {minutes_away} min" }
+  if not ramp.is_working(stand, task) { return "Standing by for {turn.flight.code}" }
+  "{task.label} {turn.flight.code}, {turn.minutes_left(task)} min"
+}

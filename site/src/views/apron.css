@@ -21,6 +21,17 @@ text { text-anchor: middle; }
 .crew { transition: translate var(--move), opacity var(--move); }
 .away { opacity: 0; }
 
+.target, .marker { cursor: pointer; }
+.outline { fill: var(--tone); fill-opacity: 0.06; stroke: var(--tone); stroke-width: 2; stroke-dasharray: 7 5; }
+.target:hover .outline { fill-opacity: 0.18; stroke-dasharray: none; }
+.pill { fill: var(--background); stroke: var(--tone); }
+.target text { fill: var(--tone); font-size: 14px; font-weight: 700; }
+
+.halo { fill: var(--kind); stroke: var(--kind); stroke-width: 2; fill-opacity: 0.2; opacity: 0; pointer-events: none; }
+.marker:hover .halo { opacity: 0.5; }
+.marker.picked .halo { opacity: 1; }
+
+.route { pointer-events: none; }
 .route path { fill: none; stroke: var(--kind); stroke-width: 2; stroke-dasharray: 2 6; stroke-linecap: round; }
 .route circle { fill: var(--kind); }
 

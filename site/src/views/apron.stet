@@ -1,8 +1,10 @@
 // The map of the ramp: the terminal, the service road, and a row of six stands.
 import ../console
+import ../picking
 import ../rules/tasks { Equipment, Task }
 import ../rules/turn { Turn }
 import ../rules/vehicle { Stand, Unit, stands }
+import ../words
 import ./figures { Aircraft, Van, VehicleBody }
 
 const stand_width = 200
@@ -49,6 +51,7 @@ pub view Apron() {
     <svg viewBox="0 0 {width} {height}" role="img" aria-label="Map of the stands and the vehicles">
       <Ground/>
       for stand in stands { <Parking stand={stand}/> }
+      for option in picking.options { <Target option={option}/> }
       for unit in Unit.all { <Route unit={unit}/> }
       for unit in Unit.all { <Marker unit={unit}/> }
     </svg>
@@ -111,6 +114,20 @@ view CrewVan(stand: Stand, task: Task, label: Str) {
   </g>
 }
 
+// A stand that the picked vehicle can be sent to, with what that would do to the delay.
+view Target(option: picking.Option) {
+  <g
+    class="target tone-{words.effect_tone(option.effect)}"
+    data-stand={option.job.stand + 1}
+    transform="translate({center(option.job.stand)} 0)"
+    on.click={picking.send_to(option.job.stand)}
+  >
+    <rect class="outline" x="-94" y="90" width="188" height={height - 94} rx="8"/>
+    <rect class="pill" x="-58" y="95" width="116" height="26" rx="13"/>
+    <text y="113">{words.effect(option.effect)}</text>
+  </g>
+}
+
 // The road that a vehicle still has to drive.
 view Route(unit: Unit) {
   live vehicle = console.ramp.vehicle(unit)
@@ -143,11 +160,14 @@ view Marker(unit: Unit) {
     class.serving={@is_serving}
     class.towing={@is_towing}
     class.broken={@vehicle.duty is :broken(_)}
+    class.picked={picking.picked == unit}
     data-unit={unit.name}
+    on.click={picking.toggle(unit)}
     style.translate="{center(@vehicle.place) + @spot.0}px 0"
   >
     <g class="across" style.translate="0 {@spot.1}px">
       <g class="pushing" style.translate="0 {@pushed}px">
+        <circle class="halo" r="31"/>
         <g class="chassis"><VehicleBody equipment={unit.equipment}/></g>
         <text class="tag" y="4.5">{unit.tag}</text>
         if @vehicle.duty is :broken(_) {

@@ -70,7 +70,10 @@ view NoAdvice() {
       <p>"All six aircraft have left."</p>
     } else {
       <p>"No free vehicle has a ready task."</p>
-      if not clock.is_playing { <p>"Press Play to run the clock."</p> }
+      <p>
+        if clock.is_playing { "Pick" } else { "Press Play, or pick" }
+        " a vehicle to redirect it or send it ahead."
+      </p>
     }
   </div>
 }
