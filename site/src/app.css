@@ -8,7 +8,9 @@ main {
   gap: 8px 12px;
 }
 
-aside { display: grid; grid-area: 1 / 2 / 4; gap: 8px; position: sticky; top: 56px; }
+.reports { padding: 12px; }
+
+aside { display: grid; grid-area: 1 / 2 / 4; gap: 8px; position: sticky; top: 52px; }
 
 @media (max-width: 1240px) {
   main { grid-template-columns: minmax(0, 1fr); }

@@ -1,7 +1,10 @@
 // An airport ramp console, which shares a few vehicles among six aircraft.
+import widgets/tooltips
 import ./clock
 import ./picking
+import ./tracing
 import ./views/apron { Apron }
+import ./views/delay_trace { DelayTrace }
 import ./views/destinations { Destinations }
 import ./views/fleet { Fleet }
 import ./views/flight_cards { FlightCards }
@@ -22,6 +25,8 @@ view Page() {
         <Fleet/>
       </aside>
       <FlightCards/>
+      <section class="reports panel" id="reports"><DelayTrace stand={tracing.stand}/></section>
     </main>
+    <tooltips.Tooltips/>
   </div>
 }

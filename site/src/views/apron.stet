@@ -120,6 +120,7 @@ view Target(option: picking.Option) {
     class="target tone-{words.effect_tone(option.effect)}"
     data-stand={option.job.stand + 1}
     transform="translate({center(option.job.stand)} 0)"
+    role="presentation"
     on.click={picking.send_to(option.job.stand)}
   >
     <rect class="outline" x="-94" y="90" width="188" height={height - 94} rx="8"/>
@@ -162,6 +163,7 @@ view Marker(unit: Unit) {
     class.broken={@vehicle.duty is :broken(_)}
     class.picked={picking.picked == unit}
     data-unit={unit.name}
+    role="presentation"
     on.click={picking.toggle(unit)}
     style.translate="{center(@vehicle.place) + @spot.0}px 0"
   >

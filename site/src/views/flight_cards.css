@@ -3,6 +3,13 @@
 .flight { position: relative; padding: 8px 5px 5px; }
 .flight.gone { background: #11161d; }
 
+.flight:hover { border-color: #4b576b; }
+.flight.traced { border-color: #9aa8bd; }
+
+/* The flight's code is the button, and it's stretched over the whole card. */
+h2 button { position: static; font: inherit; }
+h2 button::after { content: ""; position: absolute; inset: 0; }
+
 header {
   display: grid;
   grid-template-columns: auto auto;

@@ -5,6 +5,7 @@ import ../rules/activity { activity }
 import ../rules/spare { deciding_task, spare }
 import ../rules/tasks { Task }
 import ../rules/vehicle { Stand, stands }
+import ../tracing
 import ../words
 
 pub view FlightCards() {
@@ -19,9 +20,23 @@ view FlightCard(stand: Stand) {
   live delay = console.outcome.turn(stand).delay()
   live has_left = @turn.departed_at is not none
 
-  <article class="flight panel" class.gone={@has_left} id="flight-{stand + 1}">
+  <article
+    class="flight panel"
+    class.gone={@has_left}
+    class.traced={tracing.stand == stand}
+    id="flight-{stand + 1}"
+  >
     <header>
-      <h2>{@turn.flight.code}</h2>
+      <h2>
+        <button
+          class="plain"
+          aria-label="Trace {@turn.flight.code}"
+          aria-pressed={tracing.stand == stand}
+          on.click={show_trace(stand)}
+        >
+          {@turn.flight.code}
+        </button>
+      </h2>
       <span class="due figure">{console.time(@turn.flight.due_out)}</span>
       <span class="destination">{@turn.flight.destination}</span>
       <span class="outlook" class.tone-good={@delay == 0} class.tone-late={@delay > 0}>
@@ -40,6 +55,11 @@ view FlightCard(stand: Stand) {
       }
     </ul>
   </article>
+}
+
+fn show_trace(stand: Stand) {
+  tracing.choose(stand)
+  Window.scroll_into_view("reports")
 }
 
 view TaskRow(stand: Stand, task: Task, is_deciding: Bool) {

@@ -1,0 +1,72 @@
+// Turns a timeline into the bars of a chart.
+import ./explain
+import ./rules/activity { Activity, activity }
+import ./rules/ramp { Ramp }
+import ./rules/tasks { Task }
+import ./rules/trace { Link, Trace }
+import ./rules/vehicle { Stand }
+import ./words
+
+pub type Look = work | side_work | side_wait | covered | costly
+
+pub data Bar { key from: Int, to: Int, look: Look, tip: Text, label: Text = "" }
+pub data Row { key name: Text, kind: Literal, bars: List<Bar> }
+
+data Run<T> { value: T, from: Int, to: Int }
+
+// Joins neighboring minutes that have the same value.
+fn runs<T: Equal + Copy>(minutes: [T]) -> List<Run<T>> {
+  var found = List<Run<T>>()
+  for minute, value in minutes {
+    if found.last() is some(last) and last.value == value {
+      found[found.size - 1].to += 1
+    } else {
+      found.push(Run { value, from: minute, to: minute + 1 })
+    }
+  }
+
+  found
+}
+
+// A row for each task of one flight. The chain that decides its departure stands out from the rest.
+pub fn flight_rows(timeline: [Ramp], stand: Stand, trace: Trace) -> List<Row> {
+  Task.all.map(task => {
+    links = trace.links.filter(link => link.task == task)
+    bars = if links.is_empty() {
+      side_bars(timeline, stand, task)
+    } else {
+      links.flat_map(link => link_bars(timeline, link))
+    }
+
+    Row { name: task.label, kind: words.kind(task), bars }
+  })
+}
+
+// The end of a wait is the part that costs, since spare time is used up first.
+fn link_bars(timeline: [Ramp], link: Link) -> List<Bar> {
+  (from, to) = (link.from, link.to)
+  cause =
+    link.cause else return [Bar { from, to, look: :work, tip: work_tip(link.task, to - from) }]
+  tip = wait_tip(explain.reason(cause, timeline[from..to]), to - from)
+  covered = Bar { from, to: to - link.cost, look: :covered, tip }
+  costly = Bar { from: to - link.cost, to, look: :costly, tip }
+  [covered, costly].filter(bar => bar.from < bar.to)
+}
+
+fn side_bars(timeline: [Ramp], stand: Stand, task: Task) -> List<Bar> {
+  due_in = timeline[0].turn(stand).flight.due_in
+  runs(timeline.map(ramp => activity(ramp, stand, task))).filter_map(run => {
+    (from, to) = (max(run.from, due_in), run.to)
+    match run.value {
+      :working => Bar { from, to, look: :side_work, tip: work_tip(task, to - from) }
+      :waiting(cause) if from < to => {
+        tip = wait_tip(explain.reason(cause, timeline[from..to]), to - from)
+        Bar { from, to, look: :side_wait, tip }
+      }
+      else => none
+    }
+  })
+}
+
+fn work_tip(task: Task, minutes: Int) -> Text { "{task.label}, {minutes} min" }
+fn wait_tip(reason: Str, minutes: Int) -> Text { "{reason}, {minutes} min" }

@@ -1,0 +1,55 @@
+// Rows of bars along the shift's minutes. All that's right of the present is forecast.
+import ../bars { Row }
+import ../console
+
+// `due` is a minute to mark as the scheduled departure.
+pub view Chart(label: Str, rows: [Row], from: Int, to: Int, due: Int? = none) {
+  live tick_step = if to - from > 120 { 30 } else { 10 }
+  live now = console.ramp.now
+
+  fn percent(minutes: Int) -> F64 { 100.0 * F64(minutes) / F64(to - from) }
+
+  <div class="chart" role="img" aria-label={label}>
+    <div class="names">
+      for row in rows { <span>{row.name}</span> }
+    </div>
+    <div class="plot">
+      for minute in from..=to {
+        if (console.shift.scenario.starts_at + minute) % @tick_step == 0 {
+          <span class="tick" style.left="{percent(minute - from)}%">
+            <span class="figure">{console.time(minute)}</span>
+          </span>
+        }
+      }
+      for row in rows {
+        <div class="lane kind-{row.kind}" data-row={row.name}>
+          for bar in row.bars {
+            <span
+              class="bar look-{bar.look.name}"
+              data-tip="{console.time(bar.from)}–{console.time(bar.to)}: {bar.tip}"
+              style.left="{percent(bar.from - from)}%"
+              style.width="{percent(bar.to - bar.from)}%"
+            >
+              {bar.label}
+            </span>
+          }
+        </div>
+      }
+      if @now < to and not console.ramp.is_over() {
+        <span
+          class="future"
+          class.from-now={@now >= from}
+          style.left="{percent(max(@now - from, 0))}%"
+        ></span>
+      }
+      if due is some(minute) {
+        <span class="due-line" style.left="{percent(minute - from)}%"><span>"due"</span></span>
+      }
+    </div>
+  </div>
+}
+
+// A key to one look of bar.
+pub view Swatch(look: bars.Look, children: view()) {
+  <span class="swatch kind-loader"><span class="bar look-{look.name}"></span>children()</span>
+}

@@ -1,0 +1,63 @@
+import test_tabs { BrowserTab, css, open_tab, wait }
+
+with test_tabs
+
+fn finished_morning() -> BrowserTab {
+  tab = open_tab("/")
+  tab.click("Send without asking")
+  tab.click("10×")
+  tab.click("Play")
+  wait(20s)
+  tab
+}
+
+// KV 204 has 35 minutes for 17 of fueling and 5 of pushback, so 13 are spare. Fueler 1 came after a
+// minute, and broke down at 06:17 for 12, with one minute's fueling left. The tug was 2 stands
+// away.
+test "a delay is traced to a breakdown and a drive, and the minutes add up" {
+  tab = finished_morning()
+  tab.click("Trace KV 204")
+  expect tab.texts(css(".trace h3")) == ["KV 204 to Oslo left at 06:37"]
+  expect tab.texts(css(".waits b"))
+    == ["Fueler 1 driving over", "Fueler 1 broken down", "Tug 1 driving over"]
+  expect tab.texts(css(".waits small")) == [
+    "06:00 · Fueling waited 1 min, 1 of it spare",
+    "06:17 · Fueling waited 12 min, 12 of it spare",
+    "06:30 · Pushback waited 2 min",
+  ]
+  expect tab.texts(css(".waits .cost")) == ["0 min", "0 min", "2 min"]
+  expect tab.texts(css(".total .cost")) == ["2 min"]
+}
+
+// The chart covers the 38 minutes from 06:00.
+test "the chart draws each wait where it happened" {
+  tab = finished_morning()
+  tab.click("Trace KV 204")
+  expect tab.attribute(css(".lane .look-costly"), "data-tip")
+    == "06:30–06:32: Tug 1 driving over, 2 min"
+  expect tab.attribute(css("[data-row=Catering] .bar"), "data-tip")
+    == "06:12–06:20: Catering, 8 min"
+  expect tab.count(css("[data-row=Fueling] .look-work")) == 2
+
+  plot = tab.bounding_box(css(".plot"))
+  costly = tab.bounding_box(css(".lane .look-costly"))
+  due = tab.bounding_box(css(".due-line"))
+  minute = plot.width / 38.0
+  expect [costly.x - plot.x, costly.width, due.x - plot.x].map(x => (x / minute).round())
+    == [30.0, 2.0, 35.0]
+}
+
+test "the latest flight is traced at first, with the flights that have its vehicles" {
+  tab = open_tab("/")
+  expect tab.texts(css(".trace h3")) == ["TN 925 to Naples should leave at 07:16"]
+  expect tab.texts(css(".waits b"))[0].starts_with("Both belt loaders busy with AU 317, KV 562")
+  expect tab.texts(css(".total")) == ["Expected delay 8 min"]
+}
+
+test "a vehicle that's left idle is blamed" {
+  tab = open_tab("/")
+  for _ in 0..14 { tab.click("+1 min") }
+  tab.click("Trace KV 204")
+  expect tab.texts(css(".waits b"))[0] == "Loader 1 free, but not sent"
+  expect tab.texts(css(".waits .cost"))[0] == "4 min"
+}
