@@ -1,4 +1,5 @@
 // An airport ramp console, which shares a few vehicles among six aircraft.
+import widgets/toasts
 import widgets/tooltips
 import ./clock
 import ./picking
@@ -8,6 +9,7 @@ import ./views/delay_trace { DelayTrace }
 import ./views/destinations { Destinations }
 import ./views/fleet { Fleet }
 import ./views/flight_cards { FlightCards }
+import ./views/radio { Radio }
 import ./views/recommendations { Recommendations }
 import ./views/top_bar { TopBar }
 
@@ -23,10 +25,12 @@ view Page() {
           <Recommendations/>
         }
         <Fleet/>
+        <Radio/>
       </aside>
       <FlightCards/>
       <section class="reports panel" id="reports"><DelayTrace stand={tracing.stand}/></section>
     </main>
+    <toasts.ToastList/>
     <tooltips.Tooltips/>
   </div>
 }

@@ -1,4 +1,6 @@
 // The shift that's on the console, and all that follows from it.
+import widgets/toasts
+import ./news
 import ./rules/advice
 import ./rules/scenario { scenario }
 import ./rules/shift { Command, Shift }
@@ -15,6 +17,13 @@ pub live outcome = @timeline[@timeline.size - 1]
 
 pub fn time(minute: Int) -> Text { words.time_of_day(@shift.scenario.starts_at, minute) }
 
-pub fn tick() { @shift.tick() }
+pub fn tick() {
+  before = copy @shift.ramp
+  @shift.tick()
+  for item in news.between(before, @shift.ramp) {
+    if item.is_trouble { toasts.show(item.text, kind: :warning, duration: 4s) }
+  }
+}
+
 pub fn give(command: Command) { @shift.give(command) }
 pub fn follow_advice() { @shift.follow_advice() }

@@ -1,0 +1,31 @@
+import test_tabs { css, open_tab, wait }
+
+with test_tabs
+
+test "the radio tells of everything that has happened, with the newest first" {
+  tab = open_tab("/")
+  tab.click("Send without asking")
+  tab.click("10×")
+  tab.click("Play")
+  wait(150ms * 38 + 50ms)
+  expect tab.texts(css(".radio li")) == [
+    "06:37 MR 140 has arrived.",
+    "06:37 KV 204 left 2 min late.",
+    "06:29 Fueler 1 is repaired.",
+    "06:26 TN 925 has arrived.",
+    "06:22 MR 140 will arrive 5 min late.",
+    "06:17 Fueler 1 is broken for 12 min.",
+    "06:14 TN 881 has arrived.",
+    "06:06 KV 562 has arrived.",
+    "06:00 AU 317 has arrived.",
+    "06:00 KV 204 has arrived.",
+  ]
+}
+
+test "a breakdown is announced as it happens" {
+  tab = open_tab("/")
+  for _ in 0..16 { tab.click("+1 min") }
+  expect tab.count(css(".toast")) == 0
+  tab.click("+1 min")
+  expect tab.has_text(css(".toast"), "Fueler 1 is broken for 12 min.")
+}
