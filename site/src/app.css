@@ -8,8 +8,6 @@ main {
   gap: 8px 12px;
 }
 
-.reports { padding: 12px; }
-
 aside { display: grid; grid-area: 1 / 2 / 4; gap: 8px; position: sticky; top: 52px; }
 
 @media (max-width: 1240px) {

@@ -3,14 +3,13 @@ import widgets/toasts
 import widgets/tooltips
 import ./clock
 import ./picking
-import ./tracing
 import ./views/apron { Apron }
-import ./views/delay_trace { DelayTrace }
 import ./views/destinations { Destinations }
 import ./views/fleet { Fleet }
 import ./views/flight_cards { FlightCards }
 import ./views/radio { Radio }
 import ./views/recommendations { Recommendations }
+import ./views/reports { Reports }
 import ./views/top_bar { TopBar }
 
 view Page() {
@@ -28,7 +27,7 @@ view Page() {
         <Radio/>
       </aside>
       <FlightCards/>
-      <section class="reports panel" id="reports"><DelayTrace stand={tracing.stand}/></section>
+      <Reports/>
     </main>
     <toasts.ToastList/>
     <tooltips.Tooltips/>

@@ -4,7 +4,7 @@ import ./rules/activity { Activity, activity }
 import ./rules/ramp { Ramp }
 import ./rules/tasks { Task }
 import ./rules/trace { Link, Trace }
-import ./rules/vehicle { Stand }
+import ./rules/vehicle { Stand, Unit }
 import ./words
 
 pub type Look = work | side_work | side_wait | covered | costly
@@ -38,7 +38,7 @@ pub fn flight_rows(timeline: [Ramp], stand: Stand, trace: Trace) -> List<Row> {
       links.flat_map(link => link_bars(timeline, link))
     }
 
-    Row { name: task.label, kind: words.kind(task), bars }
+    Row { name: task.label, kind: words.kind(task.equipment), bars }
   })
 }
 
@@ -70,3 +70,34 @@ fn side_bars(timeline: [Ramp], stand: Stand, task: Task) -> List<Bar> {
 
 fn work_tip(task: Task, minutes: Int) -> Text { "{task.label}, {minutes} min" }
 fn wait_tip(reason: Str, minutes: Int) -> Text { "{reason}, {minutes} min" }
+
+// A row for each vehicle, with the flights that it works on.
+pub fn vehicle_rows(timeline: [Ramp]) -> List<Row> {
+  // The last minute is the one after everything has ended.
+  minutes = timeline[..timeline.size - 1]
+  Unit.all.map(unit => {
+    bars = runs(minutes.map(ramp => errand(ramp, unit))).filter_map(run => {
+      Errand { look, tip, label } = try run.value
+      has_room = run.to - run.from >= 5
+      Bar { from: run.from, to: run.to, look, tip, label: if has_room { label } else { "" } }
+    })
+
+    Row { name: unit.label, kind: words.kind(unit.equipment), bars }
+  })
+}
+
+data Errand { look: Look, tip: Text, label: Text = "" }
+
+fn errand(ramp: Ramp, unit: Unit) -> Errand? {
+  vehicle = ramp.vehicle(unit)
+  if vehicle.duty is :broken(_) { return Errand { look: :costly, tip: "Broken down" } }
+  :sent(stand) = vehicle.duty else return none
+  task = try ramp.turn(stand).next_task(unit.equipment)
+  code = ramp.turn(stand).flight.code
+  if vehicle.place != stand { return Errand { look: :side_work, tip: "Driving to {code}" } }
+  if not ramp.is_working(stand, task) {
+    return Errand { look: :side_wait, tip: "Standing by for {code}" }
+  }
+
+  Errand { look: :work, tip: "{task.label} {code}", label: code }
+}

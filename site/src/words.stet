@@ -1,7 +1,7 @@
 // How the console words its times and figures.
 import ./rules/activity { activity }
 import ./rules/ramp { Ramp }
-import ./rules/tasks { Task }
+import ./rules/tasks { Equipment, Task }
 import ./rules/vehicle { Stand, Unit }
 
 const minutes_a_day = 24 * 60
@@ -32,11 +32,11 @@ pub table tone(spare: Int) -> Literal {
   else  => "good"
 }
 
-pub table kind(task: Task) -> Literal {
-  :unload or :load => "loader"
-  :clean or :cater => "crew"
-  :fuel            => "fuel_truck"
-  :push            => "tug"
+pub table kind(equipment: Equipment?) -> Literal {
+  some(:loader)     => "loader"
+  some(:fuel_truck) => "fuel_truck"
+  some(:tug)        => "tug"
+  none              => "crew"
 }
 
 // What a task is doing, in a few words for its flight's card.

@@ -92,7 +92,7 @@ fn evening() -> Scenario {
   Scenario {
     title: "Evening storm",
     summary: "Weather bunches the arrivals, and the equipment fails in the wet. Limit the damage.",
-    starts_at: 19 * 60 + 30,
+    starts_at: 18 * 60 + 30,
     flights: [
       flight("TN 740", "Madrid", (6, 44), medium_haul),
       flight("KV 918", "Reykjavik", (0, 36), long_haul),

@@ -40,3 +40,4 @@
 
 .swatch { display: inline-flex; align-items: center; gap: 5px; color: var(--muted-foreground); font-size: 11.5px; }
 .swatch .bar { position: static; width: 16px; height: 10px; }
+.key { display: flex; flex-wrap: wrap; gap: 2px 14px; margin: 2px 0 0; }

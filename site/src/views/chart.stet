@@ -1,5 +1,5 @@
 // Rows of bars along the shift's minutes. All that's right of the present is forecast.
-import ../bars { Row }
+import ../bars { Look, Row }
 import ../console
 
 // `due` is a minute to mark as the scheduled departure.
@@ -49,7 +49,11 @@ pub view Chart(label: Str, rows: [Row], from: Int, to: Int, due: Int? = none) {
   </div>
 }
 
-// A key to one look of bar.
-pub view Swatch(look: bars.Look, children: view()) {
-  <span class="swatch kind-loader"><span class="bar look-{look.name}"></span>children()</span>
+// Says what each look of bar means.
+pub view Key(meanings: [(Look, Str)]) {
+  <p class="key">
+    for at, (look, meaning) in meanings key at {
+      <span class="swatch kind-loader"><span class="bar look-{look.name}"></span>{meaning}</span>
+    }
+  </p>
 }

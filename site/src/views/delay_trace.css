@@ -2,7 +2,6 @@
 
 h3 { margin: 0; font-size: 1rem; }
 h3 span { color: var(--muted-foreground); font-weight: 400; }
-.key { display: flex; flex-wrap: wrap; gap: 2px 14px; margin: 2px 0 0; }
 
 .account { display: flex; flex-direction: column; }
 .waits { flex: 1; margin: 0; padding: 0; list-style: none; outline: none; }

@@ -5,7 +5,7 @@ import ../explain
 import ../rules/activity { Cause }
 import ../rules/trace { Link, Trace }
 import ../rules/vehicle { Stand }
-import ./chart { Chart, Swatch }
+import ./chart { Chart, Key }
 
 pub view DelayTrace(stand: Stand) {
   live flight = console.ramp.turn(stand).flight
@@ -29,12 +29,14 @@ pub view DelayTrace(stand: Stand) {
         to={max(@departure, @flight.due_out) + 1}
         due={@flight.due_out}
       />
-      <p class="key">
-        <Swatch look={:work}>"Critical work"</Swatch>
-        <Swatch look={:side_work}>"Other work"</Swatch>
-        <Swatch look={:covered}>"Wait that uses spare time"</Swatch>
-        <Swatch look={:costly}>"Wait that delays"</Swatch>
-      </p>
+      <Key
+        meanings={[
+          (:work, "Critical work"),
+          (:side_work, "Other work"),
+          (:covered, "Wait that uses spare time"),
+          (:costly, "Wait that delays"),
+        ]}
+      />
     </div>
     <Account found={@found} has_left={@has_left}/>
   </div>

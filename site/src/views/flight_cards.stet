@@ -69,7 +69,7 @@ view TaskRow(stand: Stand, task: Task, is_deciding: Bool) {
     activity(@ramp, stand, task) is :waiting(:all_busy(_) | :breakdown(_) | :not_sent(_))
 
   <li
-    class="kind-{words.kind(task)}"
+    class="kind-{words.kind(task.equipment)}"
     class.deciding={is_deciding}
     class.done={@turn.is_done(task)}
     class.unserved={@is_unserved}

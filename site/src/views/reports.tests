@@ -1,0 +1,37 @@
+import test_tabs { css, open_tab }
+
+with test_tabs
+
+test "the departure board is in the order that flights are due out" {
+  tab = open_tab("/")
+  tab.click("Departures")
+  expect tab.texts(css("tbody td:nth-child(1)"))
+    == ["KV 204", "KV 562", "AU 317", "TN 881", "TN 925", "MR 140"]
+  expect tab.texts(css("tbody tr:nth-child(4) td"))
+    == ["TN 881", "Porto", "2", "06:14", "06:54", "06:58", "Unloading", "4"]
+}
+
+test "the vehicle plan shows a drive, a wait, the work and a breakdown" {
+  tab = open_tab("/")
+  tab.click("Loader 2")
+  tab.click("Send Loader 2 to KV 562")
+  tab.click("Tug 2")
+  tab.click("Break it for 10 min")
+  tab.click("Vehicle plan")
+  tips = [1, 2, 3].map(
+    n => tab.attribute(css("[data-row='Loader 2'] .bar:nth-child({n})"), "data-tip") else ""
+  )
+  expect tips == [
+    "06:00–06:01: Driving to KV 562",
+    "06:01–06:06: Standing by for KV 562",
+    "06:06–06:13: Unloading KV 562",
+  ]
+  expect tab.attribute(css(".lane .look-costly"), "data-tip") == "06:00–06:10: Broken down"
+}
+
+test "choosing a flight brings its trace back" {
+  tab = open_tab("/")
+  tab.click("Departures")
+  tab.click("Trace AU 317")
+  expect tab.has_text(css(".trace h3"), "AU 317 to Athens")
+}
