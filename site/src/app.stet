@@ -1,4 +1,5 @@
 // An airport ramp console, which shares a few vehicles among six aircraft.
+import widgets/dialog
 import widgets/toasts
 import widgets/tooltips
 import ./clock
@@ -29,6 +30,7 @@ view Page() {
       <FlightCards/>
       <Reports/>
     </main>
+    <dialog.ConfirmDialog/>
     <toasts.ToastList/>
     <tooltips.Tooltips/>
   </div>

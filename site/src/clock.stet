@@ -45,6 +45,11 @@ pub fn set_speed(chosen: Speed) { @speed = chosen }
 pub fn toggle() { @is_playing = not @is_playing }
 pub fn put_off_advice() { @put_off = console.recommendations }
 
+pub fn stop() {
+  @is_playing = false
+  @put_off = []
+}
+
 pub fn step() {
   @is_playing = false
   picking.cancel()

@@ -27,3 +27,4 @@ pub fn tick() {
 
 pub fn give(command: Command) { @shift.give(command) }
 pub fn follow_advice() { @shift.follow_advice() }
+pub fn load(take next: Shift) { @shift = next }

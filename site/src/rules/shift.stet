@@ -5,7 +5,7 @@ import ./advice
 import ./forecast
 import ./ramp { Ramp }
 import ./scenario { Scenario }
-import ./vehicle { Stand, Unit }
+import ./vehicle { Stand, Unit, stand_count }
 
 // If aircraft are still waiting after three hours, the relief finishes the shift.
 pub const handover_minute = 180
@@ -83,6 +83,11 @@ pub fn replay(scenario: Scenario, orders: [Order], minute: Int) -> Shift {
 // The shift as it was when this minute began, before any of that minute's orders.
 pub fn Shift.rewound_to(self, minute: Int) -> Shift {
   replay(@scenario, @orders.filter(order => order.at < minute), minute)
+}
+
+// The minute from which to try a wait again, which leaves time for the longest drive.
+pub fn retry_minute(wait_began: Int) -> Int {
+  (wait_began - (stand_count - 1)).clamp(0, handover_minute - 1)
 }
 
 // The shift as it was just before the last order.

@@ -1,10 +1,13 @@
 // One flight's turnaround as a chart, beside the waits that its delay is made of.
+import icons { Icon }
 import ../bars
 import ../console
 import ../explain
 import ../rules/activity { Cause }
+import ../rules/shift { retry_minute }
 import ../rules/trace { Link, Trace }
 import ../rules/vehicle { Stand }
+import ../session
 import ./chart { Chart, Key }
 
 pub view DelayTrace(stand: Stand) {
@@ -80,8 +83,24 @@ view Wait(link: Link, cause: Cause) {
         if @covered > 0 { ", {@covered} of it spare" }
       </small>
     </div>
+    if link.from < console.ramp.now and cause is not (:late_arrival | :late_cleaners) {
+      <RetryButton minute={retry_minute(link.from)}/>
+    }
     <Cost minutes={link.cost}/>
   </li>
+}
+
+view RetryButton(minute: Int) {
+  live label = "Try again from {console.time(minute)}"
+
+  <button
+    class="ghost icon small"
+    aria-label={@label}
+    data-tip={@label}
+    on.click={session.rewind(minute)}
+  >
+    <Icon name={icons.rotate_ccw}/>
+  </button>
 }
 
 view Cost(minutes: Int) {

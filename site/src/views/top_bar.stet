@@ -2,6 +2,7 @@
 import icons { Icon }
 import ../clock { Speed }
 import ../console
+import ../session
 
 pub view TopBar() {
   <header>
@@ -38,6 +39,15 @@ view ClockControls() {
         </button>
       }
     </div>
+    <button
+      class="icon"
+      aria-label="Undo"
+      data-tip="Take back the last move, and go back to its minute"
+      disabled={not session.can_undo}
+      on.click={session.undo()}
+    >
+      <Icon name={icons.undo_2}/>
+    </button>
   </div>
 }
 

@@ -1,0 +1,44 @@
+import test_tabs { css, open_tab, wait }
+
+with test_tabs
+
+test "undo takes back the last move, goes back to its minute and stops the clock" {
+  tab = open_tab("/")
+  expect tab.is_disabled("Undo")
+  tab.click("Send all")
+  tab.click("Play")
+  wait(5s)
+  tab.click("Tug 1")
+  tab.click("Undo")
+  wait(5s)
+  expect tab.texts(css(".clock")) == ["06:00"] and tab.is_visible("Paused")
+  expect tab.texts(css(".moves b")) == ["Fueling AU 317"]
+}
+
+test "a wait can be tried again, and sending the tug ahead then saves what the console said" {
+  tab = open_tab("/")
+  tab.click("Send without asking")
+  tab.click("10×")
+  tab.click("Play")
+  wait(150ms * 40)
+  tab.click("Trace KV 204")
+  tab.click("Try again from 06:25")
+  tab.click("Go back")
+  expect tab.texts(css(".clock")) == ["06:25"]
+  tab.click("Tug 1")
+  expect tab.texts(css(".effect"))[0] == "saves 2 min"
+  tab.click("Send Tug 1 to KV 204")
+  tab.click("Play")
+  wait(20s)
+  expect tab.texts(css(".outlook"))
+    == ["On time", "4 min late", "On time", "7 min late", "1 min late", "8 min late"]
+}
+
+test "declining to go back changes nothing" {
+  tab = open_tab("/")
+  for _ in 0..3 { tab.click("+1 min") }
+  tab.click("Trace KV 204")
+  tab.click(css(".waits li:first-child button"))
+  tab.press("escape")
+  expect tab.texts(css(".clock")) == ["06:03"]
+}
