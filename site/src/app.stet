@@ -4,6 +4,7 @@ import widgets/toasts
 import widgets/tooltips
 import ./clock
 import ./picking
+import ./session
 import ./views/apron { Apron }
 import ./views/destinations { Destinations }
 import ./views/fleet { Fleet }
@@ -11,6 +12,7 @@ import ./views/flight_cards { FlightCards }
 import ./views/radio { Radio }
 import ./views/recommendations { Recommendations }
 import ./views/reports { Reports }
+import ./views/shift_chooser { ShiftChooser }
 import ./views/top_bar { TopBar }
 
 view Page() {
@@ -30,6 +32,7 @@ view Page() {
       <FlightCards/>
       <Reports/>
     </main>
+    if session.is_choosing { <ShiftChooser/> }
     <dialog.ConfirmDialog/>
     <toasts.ToastList/>
     <tooltips.Tooltips/>

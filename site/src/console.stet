@@ -2,10 +2,11 @@
 import widgets/toasts
 import ./news
 import ./rules/advice
-import ./rules/scenario { scenario }
-import ./rules/shift { Command, Shift }
+import ./rules/scenario { ScenarioId, scenario }
+import ./rules/shift { Command, Shift, on_autopilot }
 import ./words
 
+pub var id = ScenarioId.morning
 pub var shift = Shift(scenario(:morning))
 
 pub live ramp = @shift.ramp
@@ -14,6 +15,9 @@ pub live timeline = @shift.timeline()
 
 // The ramp as it's expected to be when the last aircraft has left.
 pub live outcome = @timeline[@timeline.size - 1]
+
+// The delay that comes of following every recommendation, surprises and all.
+pub live delay_to_beat = on_autopilot(scenario(@id)).ramp.total_delay()
 
 pub fn time(minute: Int) -> Text { words.time_of_day(@shift.scenario.starts_at, minute) }
 
@@ -27,4 +31,8 @@ pub fn tick() {
 
 pub fn give(command: Command) { @shift.give(command) }
 pub fn follow_advice() { @shift.follow_advice() }
-pub fn load(take next: Shift) { @shift = next }
+
+pub fn load(which: ScenarioId, take next: Shift) {
+  @id = which
+  @shift = next
+}

@@ -1,20 +1,39 @@
-// Going back in a shift. The clock stops, so that the coordinator can take in where things stand.
+// Starting a shift, and going back in one. The clock stops, so that the coordinator can take in
+// where things stand.
 import widgets/dialog
 import ./clock
 import ./console
 import ./picking
+import ./rules/scenario { ScenarioId, scenario }
 import ./rules/shift { Shift }
+import ./tracing
 
-fn go_to(take next: Shift) {
-  clock.stop()
-  picking.cancel()
-  console.load(next)
-}
+pub var is_choosing = false
 
 pub live can_undo = not console.shift.orders.is_empty()
+pub live is_under_way = (@can_undo or console.ramp.now > 0) and not console.ramp.is_over()
+
+fn go_to(id: ScenarioId, take next: Shift) {
+  clock.stop()
+  picking.cancel()
+  console.load(id, next)
+}
+
+pub fn open_chooser() {
+  clock.stop()
+  @is_choosing = true
+}
+
+pub fn close_chooser() { @is_choosing = false }
+
+pub fn start(id: ScenarioId) {
+  go_to(id, Shift(scenario(id)))
+  tracing.forget_choice()
+  @is_choosing = false
+}
 
 pub fn undo() {
-  if @can_undo { go_to(console.shift.undone()) }
+  if @can_undo { go_to(console.id, console.shift.undone()) }
 }
 
 pub action rewind(minute: Int) {
@@ -27,5 +46,5 @@ pub action rewind(minute: Int) {
     accept: "Go back",
   )
 
-  if is_sure { go_to(console.shift.rewound_to(minute)) }
+  if is_sure { go_to(console.id, console.shift.rewound_to(minute)) }
 }

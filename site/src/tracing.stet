@@ -18,6 +18,7 @@ fn worst() -> Stand {
   stands.min_by(it => -console.outcome.turn(it).delay()) else 0
 }
 
+pub fn forget_choice() { @chosen = none }
 pub fn show(next: Report) { @report = next }
 
 pub fn choose(which: Stand) {

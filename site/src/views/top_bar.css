@@ -22,3 +22,8 @@ h1 { margin: 0 4px 0 2px; font-size: 1.2rem; white-space: nowrap; }
 
 .state { min-width: 7.5em; margin: 0; color: var(--muted-foreground); text-align: right; }
 .state.held { color: var(--paint); font-weight: 600; }
+
+.score { display: flex; gap: 24px; margin: 0; }
+.score div { display: flex; align-items: baseline; gap: 8px; white-space: nowrap; }
+dt { margin: 0; color: var(--muted-foreground); font-weight: 400; }
+dd { margin: 0; color: var(--foreground); font-size: 1.25rem; font-weight: 700; }

@@ -9,9 +9,29 @@ pub view TopBar() {
     <div class="title">
       <img src="/icon.svg" alt="" width="32" height="32"/>
       <h1>"Ramp Dispatch"</h1>
+      <button class="shift-name" aria-label="Change shift" on.click={session.open_chooser()}>
+        {console.shift.scenario.title}
+        <Icon name={icons.chevron_down}/>
+      </button>
     </div>
+    <Score/>
     <ClockControls/>
   </header>
+}
+
+view Score() {
+  <dl class="score">
+    <div data-tip="All six flights' delay, if you follow the recommendations from now on and nothing else goes wrong">
+      <dt>
+        if console.ramp.is_over() { "Total delay" } else { "Expected delay" }
+      </dt>
+      <dd class="figure">"{console.outcome.total_delay()} min"</dd>
+    </div>
+    <div data-tip="The delay when the console works this shift alone, surprises and all">
+      <dt>"To beat"</dt>
+      <dd class="figure">"{console.delay_to_beat} min"</dd>
+    </div>
+  </dl>
 }
 
 view ClockControls() {
