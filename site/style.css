@@ -3,9 +3,9 @@
 @palette { color: #f7c531; gray: cool }
 
 :root {
-  --background: #0e1218;
-  --card: #161b24;
-  --popover: #1b212c;
+  --background: light-dark(#fff, #0e1218);
+  --card: light-dark(#fff, #161b24);
+  --popover: light-dark(#fff, #1b212c);
   --border: #2a3341;
   --font-size: 14px;
   --radius: 8px;

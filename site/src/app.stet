@@ -3,9 +3,11 @@ import widgets/dialog
 import widgets/toasts
 import widgets/tooltips
 import ./clock
+import ./console
 import ./picking
 import ./session
 import ./views/apron { Apron }
+import ./views/debrief { Debrief }
 import ./views/destinations { Destinations }
 import ./views/fleet { Fleet }
 import ./views/flight_cards { FlightCards }
@@ -21,7 +23,9 @@ view Page() {
     <main>
       <Apron/>
       <aside aria-label="Dispatch">
-        if picking.picked is some(unit) {
+        if console.ramp.is_over() {
+          <Debrief/>
+        } else if picking.picked is some(unit) {
           <Destinations unit={unit} key={unit}/>
         } else {
           <Recommendations/>

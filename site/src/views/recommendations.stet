@@ -66,14 +66,10 @@ view Recommendation(move: Move) {
 view NoAdvice() {
   <div class="quiet">
     <Icon name={icons.radio_tower}/>
-    if console.ramp.is_over() {
-      <p>"All six aircraft have left."</p>
-    } else {
-      <p>"No free vehicle has a ready task."</p>
-      <p>
-        if clock.is_playing { "Pick" } else { "Press Play, or pick" }
-        " a vehicle to redirect it or send it ahead."
-      </p>
-    }
+    <p>"No free vehicle has a ready task."</p>
+    <p>
+      if clock.is_playing { "Pick" } else { "Press Play, or pick" }
+      " a vehicle to redirect it or send it ahead."
+    </p>
   </div>
 }

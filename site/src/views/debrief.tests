@@ -1,0 +1,45 @@
+import test_tabs { BrowserTab, css, open_tab, wait }
+
+with test_tabs
+
+fn finish(tab: BrowserTab) {
+  tab.click("Send without asking")
+  tab.click("10×")
+  tab.click("Play")
+  wait(20s)
+}
+
+fn numbers(texts: [Text]) -> List<Int> {
+  texts.map(text => text.cut(' ').0.to_int() else panic("{text} doesn't begin with a number"))
+}
+
+test "the debrief's causes add up to the delay, and so do each flight's" {
+  tab = open_tab("/")
+  tab.click("Change shift")
+  tab.click("Start Evening storm")
+  finish(tab)
+  expect tab.texts(css(".debrief h2, .debrief p"))[..3]
+    == ["You matched the console", "75 min of delay", "1 of 6 flights left on time."]
+  expect numbers(tab.texts(css(".shares b"))).sum() == 75
+
+  flights = [
+    ("TN 740", 10), ("KV 918", 0), ("MR 055", 18), ("AU 821", 11), ("KV 476", 15), ("TN 392", 21),
+  ]
+  for (code, delay) in flights {
+    tab.click("Trace {code}")
+    expect numbers(tab.texts(css(".waits .cost"))).sum() == delay
+    expect numbers(tab.texts(css(".total .cost"))) == [delay]
+  }
+}
+
+test "one tug sent ahead beats the console, and the shift can be worked again" {
+  tab = open_tab("/")
+  tab.click("Tug 1")
+  tab.click("Send Tug 1 to KV 204")
+  finish(tab)
+  expect tab.texts(css(".debrief h2")) == ["You beat the console by 2 min"]
+  expect tab.is_disabled("Tug 1") and tab.is_disabled("+1 min")
+  tab.click("Work it again")
+  wait(5s)
+  expect tab.texts(css(".clock")) == ["06:00"] and tab.count(css(".moves li")) == 4
+}
