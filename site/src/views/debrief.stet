@@ -2,6 +2,7 @@
 import ../console
 import ../rules/blame
 import ../rules/vehicle { stands }
+import ../saving
 import ../session
 
 pub view Debrief() {
@@ -14,7 +15,12 @@ pub view Debrief() {
     <div role="status">
       <h2>{verdict(@delay, console.delay_to_beat)}</h2>
       <p class="result"><b class="figure">{@delay}</b>" min of delay"</p>
-      <p class="muted">"{@on_time} of 6 flights left on time."</p>
+      <p class="muted">
+        "{@on_time} of 6 flights left on time."
+        if saving.best_delay(console.id) is some(best) and best < @delay {
+          " Your best is {best} min."
+        }
+      </p>
     </div>
     <ul class="shares" aria-label="Delay by cause">
       for share in @shares {

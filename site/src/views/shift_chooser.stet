@@ -4,6 +4,7 @@ import widgets/dialog
 import ../console
 import ../rules/scenario { ScenarioId, ShiftNumber, scenario }
 import ../rules/shift { on_autopilot }
+import ../saving
 import ../session
 
 const named: List<ScenarioId> = [:morning, :midday, :evening]
@@ -31,7 +32,10 @@ view NamedShift(id: ScenarioId) {
 
   <button class="plain shift" aria-label="Start {@plan.title}" on.click={session.start(id)}>
     <b>{@plan.title}</b>
-    <span class="to-beat">"{on_autopilot(@plan).ramp.total_delay()} min to beat"</span>
+    <span class="to-beat">
+      "{on_autopilot(@plan).ramp.total_delay()} min to beat"
+      if saving.best_delay(id) is some(best) { " · your best {best}" }
+    </span>
     <small>{@plan.summary}</small>
   </button>
 }

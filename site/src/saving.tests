@@ -1,0 +1,56 @@
+import test_tabs { BrowserTab, css, open_tab, wait }
+
+with test_tabs
+
+fn finish(tab: BrowserTab) {
+  if not tab.is_checked("Send without asking") { tab.click("Send without asking") }
+  tab.click("10×")
+  tab.click("Play")
+  wait(20s)
+}
+
+test "a reload comes back to the same minute of the same shift" {
+  tab = open_tab("/")
+  tab.click("Change shift")
+  tab.click("Start Midday crush")
+  tab.click("Send all")
+  for _ in 0..8 { tab.click("+1 min") }
+  tab.click("Tug 2")
+  tab.click("Send Tug 2 to AU 452")
+  tab.reload()
+  expect tab.texts(css(".clock")) == ["12:23"]
+  expect tab.texts(css(".duty"))[5] == "Driving to AU 452, 3 min"
+}
+
+test "saved text that makes no sense gives a fresh shift" {
+  tab = open_tab("/")
+  tab.store(:local, "ramp-progress", `{"id": "midday", "orders": [7], "minute": 5}`)
+  tab.reload()
+  expect tab.texts(css(".clock")) == ["06:00"] and tab.count(css(".moves li")) == 4
+}
+
+test "the best result is kept, and a worse one doesn't replace it" {
+  tab = open_tab("/")
+  tab.click("Tug 1")
+  tab.click("Send Tug 1 to KV 204")
+  finish(tab)
+  tab.click("Work it again")
+  finish(tab)
+  expect tab.is_visible("1 of 6 flights left on time. Your best is 20 min.")
+  tab.reload()
+  tab.click("Another shift")
+  expect tab.texts(css(".to-beat"))
+    == ["22 min to beat · your best 20", "61 min to beat", "75 min to beat"]
+}
+
+test "two tabs each keep to their own shift" {
+  (first, second) = (open_tab("/"), open_tab("/"))
+  first.click("Send all")
+  first.click("Play")
+  second.click("Change shift")
+  second.click("Start Evening storm")
+  second.click("Send all")
+  second.click("Play")
+  wait(4600ms)
+  expect first.texts(css(".clock")) == ["06:03"] and second.texts(css(".clock")) == ["18:33"]
+}
