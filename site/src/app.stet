@@ -4,6 +4,7 @@ import widgets/toasts
 import widgets/tooltips
 import ./clock
 import ./console
+import ./keys
 import ./picking
 import ./session
 import ./views/apron { Apron }
@@ -11,6 +12,7 @@ import ./views/debrief { Debrief }
 import ./views/destinations { Destinations }
 import ./views/fleet { Fleet }
 import ./views/flight_cards { FlightCards }
+import ./views/help { Help }
 import ./views/radio { Radio }
 import ./views/recommendations { Recommendations }
 import ./views/reports { Reports }
@@ -18,7 +20,7 @@ import ./views/shift_chooser { ShiftChooser }
 import ./views/top_bar { TopBar }
 
 view Page() {
-  <div class="console" style.--minute="{clock.speed.minute_ms}ms">
+  <div class="console" style.--minute="{clock.speed.minute_ms}ms" on.keydown={keys.press(event)}>
     <TopBar/>
     <main>
       <Apron/>
@@ -36,7 +38,8 @@ view Page() {
       <FlightCards/>
       <Reports/>
     </main>
-    if session.is_choosing { <ShiftChooser/> }
+    if session.open_dialog == :shifts { <ShiftChooser/> }
+    if session.open_dialog == :help { <Help/> }
     <dialog.ConfirmDialog/>
     <toasts.ToastList/>
     <tooltips.Tooltips/>

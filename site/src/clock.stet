@@ -42,10 +42,12 @@ fn pass_minute() {
 }
 
 pub fn set_speed(chosen: Speed) { @speed = chosen }
+pub fn pause() { @is_playing = false }
 pub fn toggle() { @is_playing = not @is_playing }
 pub fn put_off_advice() { @put_off = console.recommendations }
 
-pub fn stop() {
+// Advice that was put off is asked about again after going back, or in another shift.
+pub fn reset() {
   @is_playing = false
   @put_off = []
 }

@@ -8,28 +8,30 @@ import ./rules/scenario { ScenarioId, scenario }
 import ./rules/shift { Shift }
 import ./tracing
 
-pub var is_choosing = false
+pub type Dialog = shifts | help
+
+pub var open_dialog: Dialog? = none
 
 pub live can_undo = not console.shift.orders.is_empty()
 pub live is_under_way = (@can_undo or console.ramp.now > 0) and not console.ramp.is_over()
 
 fn go_to(id: ScenarioId, take next: Shift) {
-  clock.stop()
+  clock.reset()
   picking.cancel()
   console.load(id, next)
 }
 
-pub fn open_chooser() {
-  clock.stop()
-  @is_choosing = true
+pub fn open(which: Dialog) {
+  clock.pause()
+  @open_dialog = which
 }
 
-pub fn close_chooser() { @is_choosing = false }
+pub fn close_dialog() { @open_dialog = none }
 
 pub fn start(id: ScenarioId) {
   go_to(id, Shift(scenario(id)))
   tracing.forget_choice()
-  @is_choosing = false
+  close_dialog()
 }
 
 pub fn undo() {
@@ -39,7 +41,7 @@ pub fn undo() {
 pub action rewind(minute: Int) {
   skip if running
 
-  clock.stop()
+  clock.pause()
   is_sure = await dialog.confirm(
     "Go back to {console.time(minute)}?",
     detail: "Every move from then on is taken back. The same surprises will come again.",

@@ -36,7 +36,7 @@ pub view Debrief() {
     }
     <div class="next">
       <button class="primary" on.click={session.start(console.id)}>"Work it again"</button>
-      <button on.click={session.open_chooser()}>"Another shift"</button>
+      <button on.click={session.open(:shifts)}>"Another shift"</button>
     </div>
   </section>
 }

@@ -3,6 +3,7 @@ import icons { Icon }
 import ../clock
 import ../console
 import ../rules/advice { Move }
+import ../session
 import ../words
 
 pub view Recommendations() {
@@ -14,7 +15,13 @@ pub view Recommendations() {
   >
     <header>
       <h2>"Recommended moves"</h2>
-      <p>"Each free vehicle goes to the ready task with the least spare time."</p>
+      if session.is_under_way {
+        <p>"Each free vehicle goes to the ready task with the least spare time."</p>
+      } else {
+        <p>
+          "Get six aircraft away with as little delay as you can. Send these vehicles, and press Play."
+        </p>
+      }
     </header>
     if console.recommendations.is_empty() {
       <NoAdvice/>

@@ -10,10 +10,10 @@ import ../session
 const named: List<ScenarioId> = [:morning, :midday, :evening]
 
 pub view ShiftChooser() {
-  <dialog.Dialog aria-label="Choose a shift" on.close={session.close_chooser()}>
+  <dialog.Dialog aria-label="Choose a shift" on.close={session.close_dialog()}>
     <header>
       <h2>"Choose a shift"</h2>
-      <button class="ghost icon" aria-label="Close" on.click={session.close_chooser()}>
+      <button class="ghost icon" aria-label="Close" on.click={session.close_dialog()}>
         <Icon name={icons.x}/>
       </button>
     </header>

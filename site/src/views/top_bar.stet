@@ -9,9 +9,17 @@ pub view TopBar() {
     <div class="title">
       <img src="/icon.svg" alt="" width="32" height="32"/>
       <h1>"Ramp Dispatch"</h1>
-      <button class="shift-name" aria-label="Change shift" on.click={session.open_chooser()}>
+      <button class="shift-name" aria-label="Change shift" on.click={session.open(:shifts)}>
         {console.shift.scenario.title}
         <Icon name={icons.chevron_down}/>
+      </button>
+      <button
+        class="ghost icon"
+        aria-label="How it works"
+        data-tip="How it works"
+        on.click={session.open(:help)}
+      >
+        <Icon name={icons.circle_question_mark}/>
       </button>
     </div>
     <Score/>

@@ -1,0 +1,23 @@
+import test_tabs { css, open_tab, wait }
+
+with test_tabs
+
+test "a shift can be worked from the keyboard" {
+  tab = open_tab("/")
+  for key in ["a", "n", "n", "5"] { tab.press(key) }
+  expect tab.texts(css(".clock")) == ["06:02"] and tab.is_visible("Redirect Tug 1")
+  tab.press("escape")
+  expect not tab.is_visible("Redirect Tug 1")
+  tab.press("p")
+  wait(1600ms)
+  expect tab.texts(css(".clock")) == ["06:03"]
+  tab.press("u")
+  expect tab.texts(css(".clock")) == ["06:00"]
+}
+
+test "the help stops the clock, and keeps the keys to itself" {
+  tab = open_tab("/")
+  for key in ["a", "p", "?", "n"] { tab.press(key) }
+  wait(5s)
+  expect tab.is_visible("Beating the console") and tab.texts(css(".clock")) == ["06:00"]
+}

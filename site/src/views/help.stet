@@ -1,0 +1,48 @@
+// How the console works, and its keys.
+import icons { Icon }
+import widgets/dialog
+import widgets/shortcuts
+import ../keys
+import ../session
+
+pub view Help() {
+  <dialog.Dialog class="help" aria-label="How it works" on.close={session.close_dialog()}>
+    <header>
+      <h2>"How it works"</h2>
+      <button class="ghost icon" aria-label="Close" on.click={session.close_dialog()}>
+        <Icon name={icons.x}/>
+      </button>
+    </header>
+    <div class="halves">
+      <div>
+        <h3>"The job"</h3>
+        <p>
+          "Turn six aircraft around with two belt loaders, two fuel trucks and two tugs. "
+          "Loading follows unloading, the cleaners and the caterers take turns at one door, "
+          "and the pushback comes last. Each stand is a minute's drive from the next."
+        </p>
+        <h3>"Spare time"</h3>
+        <p>
+          "The number beside a task is how many more minutes it can lose before its flight is late. "
+          "The task with the least decides the departure. It leaves out waits for vehicles that "
+          "are still to come, which the estimate at the top of the card includes."
+        </p>
+        <h3>"Beating the console"</h3>
+        <p>
+          "The console only sends a vehicle once a task is ready, and never calls one away. "
+          "You can send one ahead or redirect it. Pick it to see what each stand would save or cost. "
+          "Neither of you knows what will break next."
+        </p>
+        <h3>"Tracing a delay"</h3>
+        <p>
+          "Choose a flight to see the chain of work and waits that leads to its departure. "
+          "The first waits use up its spare time, and the rest add up to its delay."
+        </p>
+      </div>
+      <div>
+        <h3>"Keys"</h3>
+        <shortcuts.Sheet commands={keys.commands}/>
+      </div>
+    </div>
+  </dialog.Dialog>
+}
