@@ -32,3 +32,15 @@ test "an empty stand counts down to its aircraft" {
   expect tab.texts(css(".away-note"))
     == ["arrives in 8 min", "arrives in 26 min", "arrives in 20 min"]
 }
+
+test "nothing spills sideways, from a phone to a wide screen" {
+  set_time_limit(120s)
+  tab = open_tab("/")
+  tab.click("Change shift")
+  tab.click("Start Evening storm")
+  for width in [360, 700, 1000, 1280, 1440] {
+    tab.resize(width, 800)
+    expect not tab.overflows_horizontally(css("html"))
+    expect not tab.overflows_horizontally(css("#flight-2"))
+  }
+}

@@ -78,8 +78,7 @@ pub fn vehicle_rows(timeline: [Ramp]) -> List<Row> {
   Unit.all.map(unit => {
     bars = runs(minutes.map(ramp => errand(ramp, unit))).filter_map(run => {
       Errand { look, tip, label } = try run.value
-      has_room = run.to - run.from >= 5
-      Bar { from: run.from, to: run.to, look, tip, label: if has_room { label } else { "" } }
+      Bar { from: run.from, to: run.to, look, tip, label }
     })
 
     Row { name: unit.label, kind: words.kind(unit.equipment), bars }

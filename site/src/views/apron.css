@@ -1,5 +1,5 @@
 .apron { overflow: auto hidden; --move: min(var(--minute), 900ms); }
-svg { display: block; width: 100%; min-width: 720px; user-select: none; }
+svg { display: block; width: 100%; min-width: 640px; user-select: none; }
 text { text-anchor: middle; }
 
 .concrete { fill: #222a36; }

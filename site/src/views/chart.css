@@ -2,6 +2,7 @@
 .names, .plot { display: grid; grid-auto-rows: 22px; }
 .names { align-items: center; color: var(--muted-foreground); }
 .plot, .lane { position: relative; }
+.plot, .bar { container-type: inline-size; }
 
 .tick, .due-line, .future { position: absolute; top: 0; bottom: 0; pointer-events: none; }
 .tick { border-left: 1px solid var(--border); }
@@ -41,3 +42,7 @@
 .swatch { display: inline-flex; align-items: center; gap: 5px; color: var(--muted-foreground); font-size: 11.5px; }
 .swatch .bar { position: static; width: 16px; height: 10px; }
 .key { display: flex; flex-wrap: wrap; gap: 2px 14px; margin: 2px 0 0; }
+
+/* A label is left out where there's no room for it. */
+@container (max-width: 38px) { .bar-label { display: none; } }
+@container (max-width: 420px) { .tick:nth-child(even) span { display: none; } }

@@ -30,7 +30,7 @@ pub view Chart(label: Str, rows: [Row], from: Int, to: Int, due: Int? = none) {
               style.left="{percent(bar.from - from)}%"
               style.width="{percent(bar.to - bar.from)}%"
             >
-              {bar.label}
+              if not bar.label.is_empty() { <span class="bar-label">{bar.label}</span> }
             </span>
           }
         </div>

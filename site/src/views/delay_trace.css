@@ -1,4 +1,4 @@
-.trace { display: grid; grid-template-columns: minmax(0, 3fr) minmax(0, 2fr); gap: 12px 20px; }
+.trace { display: grid; grid-template-columns: minmax(0, 6fr) minmax(0, 5fr); gap: 12px 20px; }
 
 h3 { margin: 0; font-size: 1rem; }
 h3 span { color: var(--muted-foreground); font-weight: 400; }

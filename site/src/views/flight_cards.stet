@@ -27,21 +27,25 @@ view FlightCard(stand: Stand) {
     id="flight-{stand + 1}"
   >
     <header>
-      <h2>
-        <button
-          class="plain"
-          aria-label="Trace {@turn.flight.code}"
-          aria-pressed={tracing.stand == stand}
-          on.click={show_trace(stand)}
-        >
-          {@turn.flight.code}
-        </button>
-      </h2>
-      <span class="due figure">{console.time(@turn.flight.due_out)}</span>
-      <span class="destination">{@turn.flight.destination}</span>
-      <span class="outlook" class.tone-good={@delay == 0} class.tone-late={@delay > 0}>
-        {if @has_left { words.lateness(@delay) } else { words.outlook(@delay) }}
-      </span>
+      <div>
+        <h2>
+          <button
+            class="plain"
+            aria-label="Trace {@turn.flight.code}"
+            aria-pressed={tracing.stand == stand}
+            on.click={show_trace(stand)}
+          >
+            {@turn.flight.code}
+          </button>
+        </h2>
+        <span class="destination">{@turn.flight.destination}</span>
+      </div>
+      <div>
+        <span class="due figure">{console.time(@turn.flight.due_out)}</span>
+        <span class="outlook" class.tone-good={@delay == 0} class.tone-late={@delay > 0}>
+          {if @has_left { words.lateness(@delay) } else { words.outlook(@delay) }}
+        </span>
+      </div>
     </header>
     <p class="captions">
       <span>

@@ -18,5 +18,5 @@ h2 { margin: 0; }
 .to-beat { color: var(--paint); font-size: 13px; }
 
 form { display: grid; grid-template-columns: 1fr auto auto; align-items: end; gap: 8px; }
-form > * { margin: 0; }
+form > * { align-self: end; margin: 0; }
 .hint { margin-top: 0; color: var(--muted-foreground); font-size: 13px; }

@@ -20,10 +20,42 @@ h1 { margin: 0 4px 0 2px; font-size: 1.2rem; white-space: nowrap; }
 
 .play { min-width: 6.2em; }
 
-.state { min-width: 7.5em; margin: 0; color: var(--muted-foreground); text-align: right; }
+.state { width: 7.4em; margin: 0; color: var(--muted-foreground); text-align: right; white-space: nowrap; }
 .state.held { color: var(--paint); font-weight: 600; }
 
 .score { display: flex; gap: 24px; margin: 0; }
-.score div { display: flex; align-items: baseline; gap: 8px; white-space: nowrap; }
+.score div { display: flex; align-items: baseline; gap: 0 8px; white-space: nowrap; }
 dt { margin: 0; color: var(--muted-foreground); font-weight: 400; }
 dd { margin: 0; color: var(--foreground); font-size: 1.25rem; font-weight: 700; }
+
+@media (max-width: 1400px) {
+  header { column-gap: 12px; }
+  .score div { display: grid; line-height: 16px; }
+  dt { font-size: 11.5px; }
+  dd { font-size: 1.1rem; }
+}
+
+@media (640px < width <= 1200px) { h1 { position: absolute; clip-path: inset(50%); } }
+
+@media (640px < width < 1000px) {
+  .controls { width: 100%; }
+  .state { order: 1; margin-left: auto; }
+}
+
+/* On a phone the title and the score scroll away, and the clock's controls stay. */
+@media (max-width: 640px) {
+  header { top: -80px; }
+  .title, .controls { width: 100%; gap: 6px; }
+  .shift-name { margin-left: auto; }
+  h1 { font-size: 1.05rem; }
+  .state { position: absolute; right: 0; bottom: 56px; }
+  .clock { margin-right: auto; font-size: 1.45rem; }
+  .play { min-width: 5.6em; }
+  .controls button { padding-inline: 7px; }
+}
+
+@media (max-width: 389px) {
+  .title, .controls { gap: 4px; }
+  .clock { font-size: 1.25rem; }
+  .controls button { min-width: 0; padding-inline: 5px; }
+}
