@@ -1,7 +1,7 @@
 // What's heard on the radio. It's read from the changes between one minute and the next, so it's
 // still right after the shift has been wound back.
 import ./rules/ramp { Ramp }
-import ./rules/shift { Shift }
+import ./rules/shift { Shift, handover_minute }
 import ./rules/turn { Turn }
 import ./rules/vehicle { Unit, stands }
 import ./words
@@ -18,7 +18,13 @@ pub fn so_far(shift: Shift) -> List<Item> {
 
 pub fn between(before: Ramp, after: Ramp) -> List<Item> {
   flights = stands.filter_map(stand => of_flight(before.turn(stand), after.turn(stand), after.now))
-  flights + Unit.all.filter_map(unit => of_vehicle(before, after, unit))
+  var items = flights + Unit.all.filter_map(unit => of_vehicle(before, after, unit))
+  if before.now < handover_minute <= after.now and not before.after_minute().is_over() {
+    text = "Time's up. The relief finishes the shift."
+    items.push(Item { at: handover_minute, text, is_trouble: true })
+  }
+
+  items
 }
 
 fn of_flight(before: Turn, after: Turn, at: Int) -> Item? {

@@ -69,3 +69,10 @@ test "the clock waits while a vehicle is picked" {
   wait(1600ms)
   expect tab.texts(css(".clock")) == ["06:01"]
 }
+
+test "the recommended choice is marked, and leaves the forecast as it is" {
+  tab = open_tab("/")
+  tab.click("Loader 1")
+  expect tab.texts(css(".options small"))[0] == "+10 spare · 1 min drive · recommended"
+  expect tab.texts(css(".effect"))[0] == "no change"
+}

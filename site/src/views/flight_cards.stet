@@ -83,7 +83,10 @@ view TaskRow(stand: Stand, task: Task, is_deciding: Bool) {
       <b>{task.label}</b>
       if is_deciding { <mark>"decides"</mark> }
     </span>
-    <span class="doing">{words.status(@ramp, stand, task, console.shift.scenario.starts_at)}</span>
+    <span class="doing">
+      {words.status(@ramp, stand, task, console.shift.scenario.starts_at)}
+      if @turn.is_done(task) { " at {console.time(finish_minute(stand, task))}" }
+    </span>
     if @turn.is_done(task) {
       <span class="spare"><Icon name={icons.check}/></span>
     } else {
@@ -91,4 +94,8 @@ view TaskRow(stand: Stand, task: Task, is_deciding: Bool) {
       <span class="spare figure tone-{words.tone(minutes)}">{words.signed(minutes)}</span>
     }
   </li>
+}
+
+fn finish_minute(stand: Stand, task: Task) -> Int {
+  console.timeline.partition_point(ramp => not ramp.turn(stand).is_done(task))
 }

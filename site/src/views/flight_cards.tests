@@ -24,6 +24,7 @@ test "spare time runs out for the tasks that are kept waiting, and for no others
   expect tab.texts(css("#flight-1 .spare")) == ["−2", "−2", "", "+10", "+1", "−2"]
   expect tab.texts(css("#flight-1 .tone-late.spare")).size == 3
   expect tab.texts(css("#flight-1 .done b")) == ["Cleaning"]
+  expect tab.texts(css("#flight-1 .done .doing")) == ["done at 06:12"]
 }
 
 test "each card marks the task that decides its departure" {

@@ -29,3 +29,14 @@ test "a breakdown is announced as it happens" {
   tab.click("+1 min")
   expect tab.has_text(css(".toast"), "Fueler 1 is broken for 12 min.")
 }
+
+test "the coordinator is told when the relief takes over" {
+  tab = open_tab("/")
+  tab.store(:local, "ramp-progress", `{"id": "morning", "orders": [], "minute": 179}`)
+  tab.reload()
+  expect tab.texts(css(".clock")) == ["08:59"]
+  tab.click("+1 min")
+  expect tab.has_text(css(".toast"), "The relief finishes the shift.")
+    and tab.is_visible("Shift over")
+  expect tab.texts(css(".radio li")).has("09:00 Time's up. The relief finishes the shift.")
+}

@@ -46,7 +46,9 @@ view ClockControls() {
   live is_over = console.ramp.is_over()
 
   <div class="controls">
-    <p class="state" class.held={clock.is_playing and not clock.is_ticking}>{state()}</p>
+    <p role="status" class="state" class.held={clock.is_playing and not clock.is_ticking}>
+      {state()}
+    </p>
     <p class="clock figure" class.ticking={clock.is_ticking} role="timer">
       {console.time(console.ramp.now)}
     </p>
