@@ -44,3 +44,9 @@ test "nothing spills sideways, from a phone to a wide screen" {
     expect not tab.overflows_horizontally(css("#flight-2"))
   }
 }
+
+test "no run of clicks, keys and reloads makes the page panic" {
+  set_time_limit(120s)
+  tab = open_tab("/")
+  tab.run_random_steps(120)
+}

@@ -1,13 +1,7 @@
-import test_tabs { BrowserTab, css, open_tab, wait }
+import test_tabs { css, open_tab, wait }
+import ./playing { finish }
 
 with test_tabs
-
-fn finish(tab: BrowserTab) {
-  if not tab.is_checked("Send without asking") { tab.click("Send without asking") }
-  tab.click("10×")
-  tab.click("Play")
-  wait(20s)
-}
 
 test "a reload comes back to the same minute of the same shift" {
   tab = open_tab("/")

@@ -1,13 +1,7 @@
-import test_tabs { BrowserTab, css, open_tab, wait }
+import test_tabs { css, open_tab, wait }
+import ../playing { finish }
 
 with test_tabs
-
-fn finish(tab: BrowserTab) {
-  tab.click("Send without asking")
-  tab.click("10×")
-  tab.click("Play")
-  wait(20s)
-}
 
 fn numbers(texts: [Text]) -> List<Int> {
   texts.map(text => text.cut(' ').0.to_int() else panic("{text} doesn't begin with a number"))

@@ -1,21 +1,14 @@
-import test_tabs { BrowserTab, css, open_tab, wait }
+import test_tabs { css, open_tab }
+import ../playing { finish }
 
 with test_tabs
-
-fn finished_morning() -> BrowserTab {
-  tab = open_tab("/")
-  tab.click("Send without asking")
-  tab.click("10×")
-  tab.click("Play")
-  wait(20s)
-  tab
-}
 
 // KV 204 has 35 minutes for 17 of fueling and 5 of pushback, so 13 are spare. Fueler 1 came after a
 // minute, and broke down at 06:17 for 12, with one minute's fueling left. The tug was 2 stands
 // away.
 test "a delay is traced to a breakdown and a drive, and the minutes add up" {
-  tab = finished_morning()
+  tab = open_tab("/")
+  finish(tab)
   tab.click("Trace KV 204")
   expect tab.texts(css(".trace h3")) == ["KV 204 to Oslo left at 06:37"]
   expect tab.texts(css(".waits b"))
@@ -31,7 +24,9 @@ test "a delay is traced to a breakdown and a drive, and the minutes add up" {
 
 // The chart covers the 38 minutes from 06:00.
 test "the chart draws each wait where it happened" {
-  tab = finished_morning()
+  set_time_limit(120s)
+  tab = open_tab("/")
+  finish(tab)
   tab.click("Trace KV 204")
   expect tab.attribute(css(".lane .look-costly"), "data-tip")
     == "06:30–06:32: Tug 1 driving over, 2 min"

@@ -1,0 +1,30 @@
+import test_tabs { BrowserTab, css, open_tab }
+
+with test_tabs
+
+fn style_of(tab: BrowserTab, selector: Str) -> Text {
+  tab.attribute(css(selector), "style") else ""
+}
+
+// Stand 3 is centered on 500, and stand 5 on 900. A loader is 66 to the right of that on the road,
+// and 45 at an aircraft.
+test "a vehicle is drawn where it is, with the way that it still has to go" {
+  tab = open_tab("/")
+  tab.click("Send Loader 2 to AU 317")
+  for x in [966, 766] {
+    expect style_of(tab, "[data-unit=loader_2]").contains("translate: {x}px")
+    expect tab.attribute(css(".route path"), "d") == "M{x} 67H545V100"
+    tab.click("+1 min")
+  }
+
+  expect style_of(tab, "[data-unit=loader_2].serving").contains("translate: 545px")
+  expect tab.count(css(".route")) == 0
+}
+
+test "only the aircraft that are on their stands are drawn, with the crews that they still need" {
+  tab = open_tab("/")
+  expect tab.count(css(".parked:not(.away)")) == 2
+  for _ in 0..12 { tab.click("+1 min") }
+  expect tab.count(css(".parked:not(.away)")) == 3
+  expect tab.texts(css(".crew:not(.away)")) == ["CATER", "CLEAN", "CATER", "CLEAN", "CATER"]
+}
