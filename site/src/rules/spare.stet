@@ -81,3 +81,13 @@ pub proof fn a_wait_uses_up_spare_time(turn: Turn, now: Size, present: [Equipmen
     }
   }
 }
+
+// A waiting task loses a minute of spare time each minute, even when its flight is already late,
+// and the flight never has more to spare than that task.
+pub proof fn spare_time_counts_down(turn: Turn, now: Size, present: [Equipment], task: Task) {
+  require turn.is_ready(task, now) and not turn.can_work(task, now, present)
+
+  spec later = turn.after_minute(now, present)
+  claim spare(later, now + 1, task) == spare(turn, now, task) - 1
+  claim spare(later, now + 1, :push) <= spare(later, now + 1, task)
+}
