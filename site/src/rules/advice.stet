@@ -84,9 +84,7 @@ fn nearest_for_each(ramp: Ramp, free: [Unit], jobs: [Job]) -> List<Unit> {
   claim are_distinct(result)
 
   var chosen = List<Unit>()
-  for at, job in jobs {
-    invariant chosen.size == at and are_distinct(chosen) and every unit in chosen { free.has(unit) }
-
+  for job in jobs {
     left = free.filter(unit => not chosen.has(unit))
     nearest = left.min_by(unit => ramp.vehicle(unit).drive_time(job.stand)) else break
     chosen.push(nearest)

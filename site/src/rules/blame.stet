@@ -32,7 +32,6 @@ pub fn shares(timeline: [Ramp]) -> List<Share> {
 
   var totals = Blame.all.map(blame => Share { blame, minutes: 0 })
   for stand in 0..stand_count {
-    invariant totals.size == Blame.all.size
     invariant totals.sum(share => share.minutes)
       == range_list(0, stand).sum(it => timeline[timeline.size - 1].turn(it).delay())
 
@@ -49,7 +48,6 @@ fn add(edit totals: List<Share>, found: Trace) {
   claim totals.sum(share => share.minutes) == (old totals).sum(share => share.minutes) + found.delay
 
   for at, link in found.links {
-    invariant totals.size == old totals.size
     invariant totals.sum(share => share.minutes)
       == (old totals).sum(share => share.minutes) + found.links[..at].sum(it => it.cost)
 

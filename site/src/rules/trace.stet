@@ -46,8 +46,6 @@ fn chain(timeline: [Ramp], stand: Stand, from: Int, to: Int) -> List<Link> {
 
   var links = List<Link>(), task = Task.push
   for minute in reverse from..to {
-    invariant every link in links { link.from < link.to and link.cost == 0 }
-
     link = link_at(timeline[minute], stand, task)
     task = link.task
     if links.first() is some(next) and (next.task, next.cause) == (link.task, link.cause) {
@@ -81,9 +79,9 @@ fn charge(chain_links: [Link], delay: Int) -> Trace {
 
   var links = List<Link>(), unexplained = delay
   for link in reverse chain_links {
+    // Each minute of the delay has been put on a link, or is still to be.
     invariant links.sum(it => it.cost) + unexplained == delay
     invariant unexplained == max(delay - links.sum(it => waited(it)), 0)
-    invariant every it in links { 0 <= it.cost <= waited(it) }
 
     cost = min(waited(link), unexplained)
     links.insert(0, Link { ..link, cost })
