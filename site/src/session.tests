@@ -42,3 +42,12 @@ test "declining to go back changes nothing" {
   tab.press("escape")
   expect tab.texts(css(".clock")) == ["06:03"]
 }
+
+test "advice that was put off is asked about again after starting over" {
+  tab = open_tab("/")
+  tab.click("Not now")
+  tab.click("Change shift")
+  tab.click("Start Morning wave")
+  tab.click("Play")
+  expect tab.is_visible("Waiting for you")
+}

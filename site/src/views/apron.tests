@@ -1,4 +1,5 @@
 import test_tabs { BrowserTab, css, open_tab }
+import ../playing { finish }
 
 with test_tabs
 
@@ -27,4 +28,11 @@ test "only the aircraft that are on their stands are drawn, with the crews that 
   for _ in 0..12 { tab.click("+1 min") }
   expect tab.count(css(".parked:not(.away)")) == 3
   expect tab.texts(css(".crew:not(.away)")) == ["CATER", "CLEAN", "CATER", "CLEAN", "CATER"]
+}
+
+test "an empty stand says when its aircraft really left" {
+  tab = open_tab("/")
+  finish(tab)
+  expect tab.texts(css(".away-note"))
+    == ["06:37", "06:58", "06:43", "06:47", "07:11", "07:16"].map(time => "left at {time}")
 }

@@ -37,3 +37,12 @@ test "one tug sent ahead beats the console, and the shift can be worked again" {
   wait(5s)
   expect tab.texts(css(".clock")) == ["06:00"] and tab.count(css(".moves li")) == 4
 }
+
+test "each cause's bar is drawn to scale" {
+  tab = open_tab("/")
+  finish(tab)
+  minutes = numbers(tab.texts(css(".shares b")))
+  expect minutes.sum() == 22 and minutes[0] > minutes[1]
+  style = tab.attribute(css(".shares li:nth-child(2) .share"), "style") else ""
+  expect style.contains("width: {100 * minutes[1] / minutes[0]}%")
+}

@@ -56,3 +56,22 @@ test "a vehicle that's left idle is blamed" {
   expect tab.texts(css(".waits b"))[0] == "Loader 1 free, but not sent"
   expect tab.texts(css(".waits .cost"))[0] == "4 min"
 }
+
+// KV 476 has 19 minutes for 7 of unloading, 9 of loading and 5 of pushback.
+test "a timetable that's too tight is listed as a cause" {
+  tab = open_tab("/")
+  tab.click("Change shift")
+  tab.click("Start Evening storm")
+  tab.click("Trace KV 476")
+  expect tab.texts(css(".waits li:last-child :is(b, .cost)")) == ["Timetable too tight", "2 min"]
+}
+
+// KV 562 is due in at 06:06, and its chart has a tick at 06:10.
+test "the chart marks the present" {
+  set_time_limit(120s)
+  tab = open_tab("/")
+  tab.click("Trace KV 562")
+  for _ in 0..10 { tab.click("+1 min") }
+  expect tab.texts(css(".tick"))[0] == "06:10"
+  expect tab.bounding_box(css(".future")).x == tab.bounding_box(css(".tick:first-child")).x
+}

@@ -31,3 +31,26 @@ test "each card marks the task that decides its departure" {
   tab = open_tab("/")
   expect tab.texts(css(".deciding b")) == List<Text>.filled(6, "Unloading")
 }
+
+test "the mark moves to a task that's kept waiting" {
+  tab = open_tab("/")
+  tab.click("Send Loader 1 to KV 204")
+  for _ in 0..4 { tab.click("+1 min") }
+  expect tab.texts(css("#flight-1 .deciding b")) == ["Unloading"]
+  tab.click("+1 min")
+  expect tab.texts(css("#flight-1 .deciding b")) == ["Fueling"]
+}
+
+test "a row fills as its task is worked on" {
+  tab = open_tab("/")
+  for _ in 0..3 { tab.click("+1 min") }
+  expect (tab.attribute(css("#flight-1 li:nth-child(3)"), "style") else "").contains(" 25%")
+}
+
+test "late cleaners say when they're due, and the caterers don't wait for them" {
+  tab = open_tab("/")
+  tab.click("Change shift")
+  tab.click("Start Midday crush")
+  for _ in 0..21 { tab.click("+1 min") }
+  expect tab.texts(css("#flight-4 .doing"))[2..4] == ["crew due 13:04", "5 min left"]
+}
