@@ -24,8 +24,8 @@ pub view Help() {
         <h3>"Spare time"</h3>
         <p>
           "The number beside a task is how many more minutes it can lose before its flight is late. "
-          "The task with the least decides the departure. It leaves out waits for vehicles that "
-          "are still to come, which the estimate at the top of the card includes."
+          "The task with the least is outlined, and decides the departure. Spare time leaves out "
+          "future waits for vehicles, which the estimate at the top of the card includes."
         </p>
         <h3>"Beating the console"</h3>
         <p>
