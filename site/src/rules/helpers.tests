@@ -1,5 +1,4 @@
 // Small ramps for the rules' tests, whose answers can be worked out by hand.
-import arrays
 import ./ramp { Ramp }
 import ./scenario { ScenarioId, scenario }
 import ./shift { Command, Shift }
@@ -13,8 +12,7 @@ pub fn flight(due_in: Int, due_out: Int) -> Flight {
 // These flights are at the first stands, and the others come much later. The first vehicle of each
 // kind is parked at stand 0, and the second at stand 5.
 pub fn ramp_with(first: [Flight]) -> Ramp {
-  flights =
-    arrays.filled_by<6, Flight>(stand => first.get(stand) else flight(100 + 10 * stand, 200))
+  flights = List.filled_by(6, stand => first.get(stand) else flight(100 + 10 * stand, 200))
   Ramp(flights, [0, 5, 0, 5, 0, 5])
 }
 

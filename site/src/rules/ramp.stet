@@ -1,11 +1,13 @@
 // The whole ramp at one minute: an aircraft for each stand, and the vehicles that they share.
-import arrays
 import ./tasks { Equipment, Task }
 import ./turn { Flight, Minutes, Turn }
 import ./vehicle { Stand, Unit, Vehicle, stand_count }
 
-pub type Ramp { pub readonly now: Int, turns: [Turn; 6], vehicles: [Vehicle; 6] }
-  claim @now >= 0
+// A flight for each stand.
+pub type Timetable = List<Flight> where it.size == stand_count
+
+pub type Ramp { pub readonly now: Int, turns: List<Turn>, vehicles: List<Vehicle> }
+  claim @now >= 0 and @turns.size == stand_count and @vehicles.size == Unit.all.size
   // A stand never has two vehicles of one kind.
   claim every a: Unit {
     every b: Unit {
@@ -22,11 +24,11 @@ pub type Ramp { pub readonly now: Int, turns: [Turn; 6], vehicles: [Vehicle; 6] 
   }
 
 // `parked` has the stand at which each vehicle begins, in Unit's order.
-pub fn Ramp.new(flights: [Flight; 6], parked: [Stand; 6]) -> Ramp {
+pub fn Ramp.new(flights: Timetable, parked: [Stand; 6]) -> Ramp {
   Ramp {
     now: 0,
-    turns: arrays.map(flights, flight => Turn(flight)),
-    vehicles: arrays.map(parked, place => Vehicle { place }),
+    turns: flights.map(flight => Turn(flight)),
+    vehicles: parked.map(place => Vehicle { place }),
   }
 }
 
@@ -109,14 +111,14 @@ pub fn Ramp.after_minute(self) -> Ramp {
     }
   }
 
-  turns = arrays.filled_by<6, Turn>(stand => @turns[stand].after_minute(@now, @present_at(stand)))
-  vehicles = arrays.map(Unit.all, unit => @vehicle_after_minute(unit, turns))
+  turns = List.filled_by(stand_count, stand => @turns[stand].after_minute(@now, @present_at(stand)))
+  vehicles = Unit.all.map(unit => @vehicle_after_minute(unit, turns))
   Ramp { now: @now + 1, turns, vehicles }
 }
 
 // `later` has the turns at the end of the minute. A vehicle whose task is finished by then is
 // freed.
-fn Ramp.vehicle_after_minute(self, unit: Unit, later: [Turn; 6]) -> Vehicle {
+fn Ramp.vehicle_after_minute(self, unit: Unit, later: [Turn]) -> Vehicle {
   vehicle = @vehicle(unit).after_minute(@now)
   :sent(stand) = vehicle.duty else return vehicle
   task = @turn(stand).next_task(unit.equipment) else return vehicle

@@ -1,7 +1,7 @@
 // The shifts that can be worked: a timetable, and the surprises that the coordinator isn't told of.
-import arrays
 import json { Json }
 import random
+import ./ramp { Timetable }
 import ./turn { Flight, Minutes }
 import ./vehicle { Stand, Unit, stands }
 
@@ -13,7 +13,7 @@ pub data Scenario {
   summary: Text,
   // The time of day at minute 0, in minutes after midnight.
   starts_at: Int,
-  flights: [Flight; 6],
+  flights: Timetable,
   parked: [Stand; 6] = [1, 4, 1, 4, 2, 3],
   surprises: List<Surprise> = [],
 }
@@ -124,7 +124,7 @@ fn numbered(number: ShiftNumber) -> Scenario {
   var arrivals = stands.map(order => if order < 2 { 0 } else { order * 5 + rng.below(6) })
   rng.shuffle(edit arrivals)
   destinations = rng.sample(cities, 6)
-  flights = arrays.map(stands, stand => {
+  flights = stands.map(stand => {
     random_flight(edit rng, stand, destinations[stand], arrivals[stand])
   })
 

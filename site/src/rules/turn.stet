@@ -1,5 +1,4 @@
 // One aircraft's turnaround. Times are whole minutes from the start of the shift.
-import arrays
 import ./tasks { Equipment, Task, needs }
 
 pub type Minutes = Int where 1 <= it
@@ -18,8 +17,9 @@ pub type Turn {
   pub readonly flight: Flight,
   pub readonly arrives_at: Int,
   pub readonly departed_at: Int? = none,
-  worked: [Int; 6] = [0; 6],
+  worked: List<Int> = [0, 0, 0, 0, 0, 0],
 }
+  claim @worked.size == Task.all.size
   claim every task: Task { 0 <= @worked[Int(task)] <= @flight.work[Int(task)] }
   // No task has begun unless everything that it waits for is finished.
   claim every task: Task {
@@ -119,7 +119,7 @@ pub fn Turn.after_minute(self, now: Int, present: [Equipment]) -> Turn {
   claim result.departed_at
     == if result.is_done(:push) and not @is_done(:push) { some(now + 1) } else { @departed_at }
 
-  worked = arrays.map(Task.all, task => {
+  worked = Task.all.map(task => {
     @minutes_worked(task) + if @can_work(task, now, present) { 1 } else { 0 }
   })
 
