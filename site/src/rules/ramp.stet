@@ -126,20 +126,68 @@ fn Ramp.vehicle_after_minute(self, unit: Unit, later: [Turn]) -> Vehicle {
 }
 
 pub fn Ramp.can_send(self, unit: Unit, stand: Stand) -> Bool {
+  claim result
+    == (@vehicle(unit).duty is not :broken(_) and any task: Task {
+      task.equipment == unit.equipment and not @turn(stand).is_done(task)
+    })
+
   @vehicle(unit).duty is not :broken(_) and @turn(stand).next_task(unit.equipment) is not none
 }
 
 // Sending a vehicle, or stopping one, takes no time, does no work and puts it nowhere new.
-spec fn only_duties_differ(before: Ramp, after: Ramp) -> Bool {
+pub spec fn only_duties_differ(before: Ramp, after: Ramp) -> Bool {
   after.now == before.now
     and after.turns == before.turns
     and every unit: Unit { after.vehicle(unit).place == before.vehicle(unit).place }
 }
 
+// Whether `after` is `before` with this vehicle sent to the stand, if it can go. One of its kind
+// that had the stand is freed, and every other vehicle keeps its duty.
+pub spec fn was_sent(before: Ramp, after: Ramp, unit: Unit, stand: Stand) -> Bool {
+  only_duties_differ(before, after) and every each: Unit {
+    after.vehicle(each).duty
+      == if not before.can_send(unit, stand) {
+        before.vehicle(each).duty
+      } else if each == unit {
+        :sent(stand)
+      } else if each.equipment == unit.equipment and before.is_sent(each, stand) {
+        :free
+      } else {
+        before.vehicle(each).duty
+      }
+  }
+}
+
+// Whether `after` is `before` with this vehicle called off its job, if it has one.
+pub spec fn was_released(before: Ramp, after: Ramp, unit: Unit) -> Bool {
+  only_duties_differ(before, after) and every each: Unit {
+    after.vehicle(each).duty == match before.vehicle(each).duty {
+      :sent(_) if each == unit => :free
+      duty => duty
+    }
+  }
+}
+
+// Whether `after` is `before` with this vehicle broken for these minutes, or for longer if it
+// already was.
+pub spec fn was_broken(before: Ramp, after: Ramp, unit: Unit, minutes: Int) -> Bool {
+  only_duties_differ(before, after)
+    and after.vehicle(unit).duty is :broken(_)
+    and back_at(after, unit) == max(back_at(before, unit), before.now + minutes)
+    and every other: Unit {
+      other == unit or after.vehicle(other) == before.vehicle(other)
+    }
+}
+
+// The first minute from now on at which the vehicle is in working order.
+pub spec fn back_at(ramp: Ramp, unit: Unit) -> Int {
+  if ramp.vehicle(unit).duty is :broken(until) { until } else { ramp.now }
+}
+
 // Sends a vehicle, even away from a task that it has begun. It takes over from any other of its
 // kind that was sent there.
 pub fn Ramp.send(edit self, unit: Unit, stand: Stand) {
-  claim only_duties_differ(old self, self)
+  claim was_sent(old self, self, unit, stand)
   claim if (old self).can_send(unit, stand) { @is_sent(unit, stand) } else { self == old self }
 
   if not @can_send(unit, stand) { return }
@@ -148,15 +196,14 @@ pub fn Ramp.send(edit self, unit: Unit, stand: Stand) {
 }
 
 pub fn Ramp.release(edit self, unit: Unit) {
-  claim only_duties_differ(old self, self)
+  claim was_released(old self, self, unit)
 
   if @vehicle(unit).duty is :sent(_) { @vehicles[Int(unit)].duty = :free }
 }
 
 // The vehicle stops where it is. Its task keeps the work that was done, and needs another vehicle.
 pub fn Ramp.break_down(edit self, unit: Unit, minutes: Minutes) {
-  claim only_duties_differ(old self, self)
-  claim @vehicle(unit).duty is :broken(until) and until >= @now + minutes
+  claim was_broken(old self, self, unit, minutes)
 
   repaired_at = if @vehicle(unit).duty is :broken(until) { until } else { @now }
   @vehicles[Int(unit)].duty = :broken(max(repaired_at, @now + minutes))

@@ -1,4 +1,5 @@
 import ./helpers { flight, pass, ramp_with }
+import ./vehicle { Duty }
 
 test "a task starts only when its vehicle has driven there" {
   var ramp = ramp_with([flight(0, 20)])
@@ -61,4 +62,30 @@ test "only an aircraft that hasn't arrived can be postponed" {
   ramp.postpone(0, 5)
   ramp.postpone(1, 5)
   expect (ramp.turn(0).arrives_at, ramp.turn(1).arrives_at) == (0, 6)
+}
+
+fn duties(ramp: Ramp) -> List<Duty> { Unit.all.map(unit => ramp.vehicle(unit).duty) }
+
+test "an order for one vehicle leaves the others to their duties" {
+  var ramp = ramp_with([flight(0, 20)])
+  ramp.send(:loader_1, 0)
+  ramp.send(:fueler_1, 0)
+  ramp.send(:fueler_2, 3)
+  ramp.break_down(:tug_2, 9)
+  ramp.send(:tug_1, 0)
+  expect duties(ramp) == [:sent(0), :free, :sent(0), :sent(3), :sent(0), :broken(9)]
+  ramp.release(:tug_1)
+  ramp.release(:fueler_1)
+  expect duties(ramp) == [:sent(0), :free, :free, :sent(3), :free, :broken(9)]
+  ramp.break_down(:tug_1, 4)
+  ramp.break_down(:fueler_1, 5)
+  expect duties(ramp) == [:sent(0), :free, :broken(5), :sent(3), :broken(4), :broken(9)]
+}
+
+test "a broken vehicle that's sent takes nobody's job" {
+  var ramp = ramp_with([flight(0, 20)])
+  ramp.send(:tug_1, 0)
+  ramp.break_down(:tug_2, 9)
+  ramp.send(:tug_2, 0)
+  expect duties(ramp)[4..] == [:sent(0), :broken(9)]
 }
