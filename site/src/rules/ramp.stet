@@ -1,7 +1,7 @@
 // The whole ramp at one minute: an aircraft for each stand, and the vehicles that they share.
 import ./tasks { Equipment, Task }
 import ./turn { Flight, Minutes, Turn }
-import ./vehicle { Stand, Unit, Vehicle, stand_count }
+import ./vehicle { Duty, Stand, Unit, Vehicle, stand_count }
 
 // A flight for each stand.
 pub type Timetable = List<Flight> where it.size == stand_count
@@ -22,9 +22,19 @@ pub type Ramp { pub readonly now: Int, turns: List<Turn>, vehicles: List<Vehicle
       if @is_sent(unit, stand) { @turn(stand).next_task(unit.equipment) is not none }
     }
   }
+  // No vehicle is still out of action once its repair is due.
+  claim every unit: Unit {
+    if @vehicle(unit).duty is :broken(until) { until > @now }
+  }
 
 // `parked` has the stand at which each vehicle begins, in Unit's order.
 pub fn Ramp.new(flights: Timetable, parked: [Stand; 6]) -> Ramp {
+  claim result.now == 0
+  claim every stand: Stand { result.turn(stand) == Turn(flights[stand]) }
+  claim every unit: Unit {
+    result.vehicle(unit) == Vehicle { place: parked[Int(unit)], duty: :free }
+  }
+
   Ramp {
     now: 0,
     turns: flights.map(flight => Turn(flight)),
@@ -88,27 +98,70 @@ spec fn may_work(ramp: Ramp, stand: Stand, task: Task) -> Bool {
     }
 }
 
+// An unfinished task gains a minute of work if it may be worked on, and otherwise it gains none.
+pub spec fn work_goes_on(before: Ramp, after: Ramp) -> Bool {
+  every stand: Stand {
+    every task: Task {
+      after.turn(stand).minutes_worked(task)
+        == before.turn(stand).minutes_worked(task)
+          + if may_work(before, stand, task) and not before.turn(stand).is_done(task) {
+            1
+          } else {
+            0
+          }
+    }
+  }
+}
+
+// An aircraft keeps its timetable, and leaves at the end of the minute that ends its pushback.
+pub spec fn flights_go_on(before: Ramp, after: Ramp) -> Bool {
+  every stand: Stand {
+    after.turn(stand).flight == before.turn(stand).flight
+      and after.turn(stand).departed_at
+        == if ends(before, after, stand, :push) {
+          some(after.now)
+        } else {
+          before.turn(stand).departed_at
+        }
+  }
+}
+
+// A vehicle gets one stand nearer to where it was sent, and any other stays put.
+pub spec fn vehicles_drive_on(before: Ramp, after: Ramp) -> Bool {
+  every unit: Unit {
+    after.vehicle(unit).place - before.vehicle(unit).place == match before.vehicle(unit).duty {
+      :sent(stand) => (stand - before.vehicle(unit).place).clamp(-1, 1)
+      else => 0
+    }
+  }
+}
+
+// A vehicle keeps its job until a task of its kind ends there, and a broken one stays broken until
+// its repair is due. Then it's free, and it stays so.
+pub spec fn duty_a_minute_on(before: Ramp, after: Ramp, unit: Unit) -> Duty {
+  is_freed = match before.vehicle(unit).duty {
+    :free => true
+    :sent(stand) => any task: Task {
+      task.equipment == unit.equipment and ends(before, after, stand, task)
+    }
+    :broken(until) => until == after.now
+  }
+
+  if is_freed { :free } else { before.vehicle(unit).duty }
+}
+
+spec fn ends(before: Ramp, after: Ramp, stand: Stand, task: Task) -> Bool {
+  after.turn(stand).is_done(task) and not before.turn(stand).is_done(task)
+}
+
 // The ramp a minute later. This is the only way that work gets done or a vehicle moves.
 pub fn Ramp.after_minute(self) -> Ramp {
   claim result.now == @now + 1
-
-  // An unfinished task gains a minute of work if it may be worked on, and otherwise it gains none.
-  claim every stand: Stand {
-    every task: Task {
-      result.turn(stand).minutes_worked(task)
-        == @turn(stand).minutes_worked(task)
-          + if may_work(self, stand, task) and not @turn(stand).is_done(task) { 1 } else { 0 }
-    }
-  }
-
-  // A vehicle gets one stand nearer to where it was sent, and any other stays put.
+  claim work_goes_on(self, result) and flights_go_on(self, result)
+  claim every stand: Stand { result.turn(stand).arrives_at == @turn(stand).arrives_at }
+  claim vehicles_drive_on(self, result)
   claim every unit: Unit {
-    match @vehicle(unit).duty {
-      :sent(stand) => result.vehicle(unit).drive_time(stand)
-          == max(@vehicle(unit).drive_time(stand) - 1, 0)
-        and result.vehicle(unit).drive_time(@vehicle(unit).place) <= 1
-      else => result.vehicle(unit).place == @vehicle(unit).place
-    }
+    result.vehicle(unit).duty == duty_a_minute_on(self, result, unit)
   }
 
   turns = List.filled_by(stand_count, stand => @turns[stand].after_minute(@now, @present_at(stand)))

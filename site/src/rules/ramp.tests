@@ -1,5 +1,4 @@
-import ./helpers { flight, pass, ramp_with }
-import ./vehicle { Duty }
+import ./helpers { Pause, flight, pass, ramp_with }
 
 test "a task starts only when its vehicle has driven there" {
   var ramp = ramp_with([flight(0, 20)])
@@ -88,4 +87,25 @@ test "a broken vehicle that's sent takes nobody's job" {
   ramp.break_down(:tug_2, 9)
   ramp.send(:tug_2, 0)
   expect duties(ramp)[4..] == [:sent(0), :broken(9)]
+}
+
+test "a broken vehicle is back at the very minute of its repair" (minutes: Pause) {
+  var ramp = ramp_with([flight(0, 20)])
+  pass(edit ramp, 3)
+  ramp.break_down(:tug_2, minutes)
+  pass(edit ramp, minutes - 1)
+  expect ramp.vehicle(:tug_2).duty == :broken(3 + minutes)
+  pass(edit ramp, 1)
+  expect ramp.vehicle(:tug_2).duty == :free
+}
+
+// The cleaning ends at minute 3, and the catering and the fueling at minute 5.
+test "a vehicle isn't freed by the end of another kind of task" {
+  var ramp = ramp_with([flight(0, 20)])
+  ramp.send(:fueler_1, 0)
+  ramp.send(:tug_1, 0)
+  pass(edit ramp, 4)
+  expect duties(ramp) == [:free, :free, :sent(0), :free, :sent(0), :free]
+  pass(edit ramp, 9)
+  expect duties(ramp) == [:free, :free, :free, :free, :sent(0), :free]
 }

@@ -37,7 +37,12 @@ pub type Turn {
   // An aircraft only leaves once all of its work is done.
   claim (@departed_at is not none) == every task: Task { @is_done(task) }
 
-pub fn Turn.new(flight: Flight) -> Turn { Turn { flight, arrives_at: flight.due_in } }
+pub fn Turn.new(flight: Flight) -> Turn {
+  claim result.flight == flight and result.arrives_at == flight.due_in
+  claim every task: Task { result.minutes_worked(task) == 0 }
+
+  Turn { flight, arrives_at: flight.due_in }
+}
 
 pub fn Turn.length(self, task: Task) -> Int { @flight.work[Int(task)] }
 pub fn Turn.minutes_worked(self, task: Task) -> Int { @worked[Int(task)] }

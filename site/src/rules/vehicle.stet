@@ -21,7 +21,11 @@ pub type Duty = free | sent(Stand) | broken(until: Int)
 
 pub data Vehicle { place: Stand, duty: Duty = :free }
 
-pub fn Vehicle.drive_time(self, stand: Stand) -> Int { (stand - @place).abs() }
+pub fn Vehicle.drive_time(self, stand: Stand) -> Int {
+  claim result == max(stand, @place) - min(stand, @place)
+
+  (stand - @place).abs()
+}
 
 // Whether it was sent to this stand and has got there.
 pub fn Vehicle.is_serving(self, stand: Stand) -> Bool { @duty == :sent(stand) and @place == stand }
