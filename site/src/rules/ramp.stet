@@ -1,7 +1,7 @@
 // The whole ramp at one minute: an aircraft for each stand, and the vehicles that they share.
 import ./tasks { Equipment, Task }
 import ./turn { Flight, Minutes, Turn }
-import ./vehicle { Duty, Stand, Unit, Vehicle, stand_count }
+import ./vehicle { Duty, Stand, Unit, Vehicle, stand_count, stands }
 
 // A flight for each stand.
 pub type Timetable = List<Flight> where it.size == stand_count
@@ -21,6 +21,10 @@ pub type Ramp { pub readonly now: Int, turns: List<Turn>, vehicles: List<Vehicle
     every stand: Stand {
       if @is_sent(unit, stand) { @turn(stand).next_task(unit.equipment) is not none }
     }
+  }
+  // Nobody has worked on an aircraft that isn't here yet.
+  claim every stand: Stand {
+    every task: Task { if @turn(stand).has_begun(task) { @turn(stand).arrives_at < @now } }
   }
   // No vehicle is still out of action once its repair is due.
   claim every unit: Unit {
@@ -47,8 +51,17 @@ pub fn Ramp.vehicle(self, unit: Unit) -> Vehicle { @vehicles[Int(unit)] }
 
 pub fn Ramp.is_sent(self, unit: Unit, stand: Stand) -> Bool { @vehicle(unit).duty == :sent(stand) }
 
-pub fn Ramp.is_over(self) -> Bool { @turns.all(turn => turn.departed_at is not none) }
-pub fn Ramp.total_delay(self) -> Int { @turns.sum(turn => turn.delay()) }
+pub fn Ramp.is_over(self) -> Bool {
+  claim result == every stand: Stand { @turn(stand).departed_at is not none }
+
+  @turns.all(turn => turn.departed_at is not none)
+}
+
+pub fn Ramp.total_delay(self) -> Int {
+  claim result == stands.sum(stand => @turn(stand).delay())
+
+  @turns.sum(turn => turn.delay())
+}
 
 // The vehicle of this kind that has been sent to the stand, whether or not it has got there.
 pub fn Ramp.unit_for(self, stand: Stand, equipment: Equipment) -> Unit? {
@@ -262,14 +275,21 @@ pub fn Ramp.break_down(edit self, unit: Unit, minutes: Minutes) {
   @vehicles[Int(unit)].duty = :broken(max(repaired_at, @now + minutes))
 }
 
+// Whether `after` is `before` with this aircraft that much later, unless it's here already.
+pub spec fn was_postponed(before: Ramp, after: Ramp, stand: Stand, minutes: Int) -> Bool {
+  (was, turn) = (before.turn(stand), after.turn(stand))
+  after.now == before.now
+    and after.vehicles == before.vehicles
+    and (every other: Stand { other == stand or after.turn(other) == before.turn(other) })
+    and turn.flight == was.flight
+    and turn.departed_at == was.departed_at
+    and (every task: Task { turn.minutes_worked(task) == was.minutes_worked(task) })
+    and turn.arrives_at == was.arrives_at + if before.now < was.arrives_at { minutes } else { 0 }
+}
+
 // Puts off the arrival of an aircraft that isn't here yet.
 pub fn Ramp.postpone(edit self, stand: Stand, minutes: Minutes) {
-  claim @now == old @now and @vehicles == old @vehicles
-  claim every other: Stand {
-    every task: Task {
-      @turn(other).minutes_worked(task) == (old self).turn(other).minutes_worked(task)
-    }
-  }
+  claim was_postponed(old self, self, stand, minutes)
 
   if @now < @turns[stand].arrives_at { @turns[stand] = @turns[stand].postponed(minutes) }
 }

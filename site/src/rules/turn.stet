@@ -36,6 +36,9 @@ pub type Turn {
   claim not (@is_under_way(:clean) and @is_under_way(:cater))
   // An aircraft only leaves once all of its work is done.
   claim (@departed_at is not none) == every task: Task { @is_done(task) }
+  // It never comes in before it's due, or leaves before it has come.
+  claim @arrives_at >= @flight.due_in
+  claim if @departed_at is some(departed_at) { departed_at > @arrives_at }
 
 pub fn Turn.new(flight: Flight) -> Turn {
   claim result.flight == flight and result.arrives_at == flight.due_in
@@ -63,6 +66,14 @@ pub fn Turn.second_at_door(self) -> Task {
 
 // Whether `task` can't start before `earlier` is finished, as a prerequisite or to free the door.
 pub fn Turn.waits_for(self, task: Task, earlier: Task) -> Bool {
+  claim result == match (task, earlier) {
+    (:load, :unload) => true
+    (:push, _) => earlier != :push
+    (:cater, :clean) => @flight.cleaners_at <= @arrives_at
+    (:clean, :cater) => @flight.cleaners_at > @arrives_at
+    else => false
+  }
+
   needs(task, earlier) or (task == @second_at_door() and earlier == @first_at_door())
 }
 
@@ -134,12 +145,22 @@ pub fn Turn.after_minute(self, now: Int, present: [Equipment]) -> Turn {
 
 // Puts off the arrival. It's too late for that once work has begun.
 pub fn Turn.postponed(self, minutes: Minutes) -> Turn {
+  claim result.flight == @flight and result.departed_at == @departed_at
+  claim every task: Task { result.minutes_worked(task) == @minutes_worked(task) }
+  claim result.arrives_at
+    == @arrives_at + if any task: Task { @has_begun(task) } { 0 } else { minutes }
+
   if Task.all.any(task => @has_begun(task)) { return self }
   Turn { ..self, arrives_at: @arrives_at + minutes }
 }
 
 // How late the flight left. One that left early, or hasn't left, has no delay.
 pub fn Turn.delay(self) -> Int {
+  claim match @departed_at {
+    some(left_at) if left_at > @flight.due_out => @flight.due_out + result == left_at
+    else => result == 0
+  }
+
   departed_at = @departed_at else return 0
   max(departed_at - @flight.due_out, 0)
 }

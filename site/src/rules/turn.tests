@@ -61,3 +61,11 @@ test "a flight that leaves early has no delay" {
 test "an aircraft that's being worked on can't be postponed" {
   expect at_minute(3, []).postponed(5).arrives_at == 2
 }
+
+test "a delay is the minutes from when the flight was due out until it left" {
+  turn = at_minute(30, Equipment.all)
+  delays =
+    [9, 10, 11, 12].map(due_out => Turn { ..turn, flight: Flight { ..flight, due_out } }.delay())
+  expect delays == [2, 1, 0, 0]
+  expect at_minute(30, []).delay() == 0
+}
