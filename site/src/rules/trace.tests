@@ -79,3 +79,16 @@ test "a chain covers the whole turnaround, and has all the work of each task on 
     expect found.too_tight == max(all_work - (turn.flight.due_out - turn.flight.due_in), 0)
   }
 }
+
+test "a flight that leaves on time still has its chain, and nothing is blamed" {
+  var ramp = ramp_with([flight(1, 12)])
+  ramp.postpone(0, 2)
+  found = trace(play_out(ramp), 0)
+  expect (found.delay, found.too_tight) == (0, 0)
+  expect found.links == [
+    wait(:unload, :late_arrival, 1, 3, 0),
+    work(:unload, 3, 6),
+    work(:load, 6, 10),
+    work(:push, 10, 12),
+  ]
+}
