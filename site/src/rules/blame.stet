@@ -2,7 +2,7 @@
 import ./activity { Cause }
 import ./ramp { Ramp }
 import ./trace { Trace, trace }
-import ./vehicle { stand_count }
+import ./vehicle { Stand, stand_count }
 
 pub table Blame | label: Str {
   all_busy      | "Equipment busy"
@@ -25,19 +25,83 @@ table blame_for(cause: Cause) -> Blame {
 
 pub data Share { key blame: Blame, minutes: Int }
 
+// The minutes of one flight's delay that are of this kind, written without blame_for.
+spec fn minutes_of(found: Trace, blame: Blame) -> Int {
+  if blame == :timetable { return found.too_tight }
+  found.links.sum(link => if is_of_kind(link.cause, blame) { link.cost } else { 0 })
+}
+
+spec fn is_of_kind(cause: Cause?, blame: Blame) -> Bool {
+  match blame {
+    :all_busy => cause is some(:all_busy(_))
+    :driving => cause is some(:driving(_))
+    :not_sent => cause is some(:not_sent(_))
+    :breakdown => cause is some(:breakdown(_))
+    :late_arrival => cause is some(:late_arrival)
+    :late_cleaners => cause is some(:late_cleaners)
+    :timetable => false
+  }
+}
+
+// Each kind of cause that cost these flights any time is listed once, with all of its minutes.
+spec fn is_tally_of(listed: [Share], traces: [Trace]) -> Bool {
+  (every share in listed {
+    share.minutes == total_of(traces, share.blame) and share.minutes != 0
+  })
+    and (every blame: Blame {
+      total_of(traces, blame) == 0 or any share in listed { share.blame == blame }
+    })
+    and every later in 0..listed.size {
+      every earlier in 0..later { listed[earlier].blame != listed[later].blame }
+    }
+}
+
+spec fn total_of(traces: [Trace], blame: Blame) -> Int {
+  traces.sum(found => minutes_of(found, blame))
+}
+
 // The kinds of cause that cost any time, with the costliest first.
 pub fn shares(timeline: [Ramp]) -> List<Share> {
   require timeline.size > 0
   claim result.sum(share => share.minutes) == timeline[timeline.size - 1].total_delay()
+  claim if traces_of(timeline) returns traces { is_tally_of(result, traces) }
+  claim every at in 1..result.size { result[at - 1].minutes >= result[at].minutes }
 
-  var totals = Blame.all.map(blame => Share { blame, minutes: 0 })
-  for stand in 0..stand_count {
-    invariant totals.sum(share => share.minutes)
-      == range_list(0, stand).sum(it => timeline[timeline.size - 1].turn(it).delay())
+  tally(traces_of(timeline))
+}
 
-    add(edit totals, trace(timeline, stand))
+fn traces_of(timeline: [Ramp]) -> List<Trace> {
+  require timeline.size > 0
+  claim result.size == stand_count
+  claim every stand: Stand {
+    if trace(timeline, stand) returns found { result[stand] == found }
   }
 
+  claim every stand: Stand {
+    result[stand].delay == timeline[timeline.size - 1].turn(stand).delay()
+  }
+
+  List.filled_by(stand_count, stand => trace(timeline, stand))
+}
+
+fn tally(traces: [Trace]) -> List<Share> {
+  claim result.sum(share => share.minutes) == traces.sum(found => found.delay)
+  claim is_tally_of(result, traces)
+  claim every at in 1..result.size { result[at - 1].minutes >= result[at].minutes }
+
+  var totals = Blame.all.map(blame => Share { blame, minutes: 0 })
+  for at, found in traces {
+    invariant totals.sum(share => share.minutes) == traces[..at].sum(it => it.delay)
+    invariant totals.size == Blame.all.size
+    invariant every blame: Blame {
+      totals[Int(blame)].blame == blame
+        and totals[Int(blame)].minutes == total_of(traces[..at], blame)
+    }
+
+    add(edit totals, found)
+  }
+
+  prove is_tally_of(totals.filter(share => share.minutes != 0), traces)
   totals.retain(share => share.minutes != 0)
   totals.sorted_by(share => -share.minutes)
 }
@@ -46,10 +110,20 @@ fn add(edit totals: List<Share>, found: Trace) {
   require totals.size == Blame.all.size
   claim totals.size == old totals.size
   claim totals.sum(share => share.minutes) == (old totals).sum(share => share.minutes) + found.delay
+  claim every blame: Blame {
+    totals[Int(blame)].blame == (old totals)[Int(blame)].blame
+      and totals[Int(blame)].minutes == (old totals)[Int(blame)].minutes + minutes_of(found, blame)
+  }
 
   for at, link in found.links {
     invariant totals.sum(share => share.minutes)
       == (old totals).sum(share => share.minutes) + found.links[..at].sum(it => it.cost)
+    invariant every blame: Blame {
+      totals[Int(blame)].blame == (old totals)[Int(blame)].blame
+        and totals[Int(blame)].minutes
+          == (old totals)[Int(blame)].minutes
+            + found.links[..at].sum(it => if is_of_kind(it.cause, blame) { it.cost } else { 0 })
+    }
 
     if link.cause is some(cause) { totals[Int(blame_for(cause))].minutes += link.cost }
   }

@@ -14,3 +14,17 @@ test "each minute goes to its own kind of cause" {
   expect shares(play_out(ramp)).map(share => (share.blame, share.minutes))
     == [(:late_cleaners, 7), (:late_arrival, 4), (:breakdown, 2), (:timetable, 1)]
 }
+
+// The flight at stand 1 needs 9 minutes and has 9. Nothing is sent for 3, and then its loader and
+// its tug each take a minute to come.
+test "idle vehicles and drives are told apart, and no delay has no causes" {
+  var ramp = ramp_with([flight(100, 200), flight(0, 9)]), past = List<Ramp>()
+  for _ in 0..3 {
+    past.push(ramp)
+    ramp = ramp.after_minute()
+  }
+
+  expect shares(past + play_out(ramp)).map(share => (share.blame, share.minutes))
+    == [(:not_sent, 3), (:driving, 2)]
+  expect shares(play_out(ramp_with([]))) == []
+}

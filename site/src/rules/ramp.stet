@@ -24,7 +24,9 @@ pub type Ramp { pub readonly now: Int, turns: List<Turn>, vehicles: List<Vehicle
   }
   // Nobody has worked on an aircraft that isn't here yet.
   claim every stand: Stand {
-    every task: Task { if @turn(stand).has_begun(task) { @turn(stand).arrives_at < @now } }
+    every task: Task {
+      if @turn(stand).has_begun(task) { @turn(stand).arrives_at < @now }
+    }
   }
   // No vehicle is still out of action once its repair is due.
   claim every unit: Unit {
