@@ -1,6 +1,6 @@
 // The console's recommendations: each free vehicle goes to the ready task with the least spare
 // time.
-import ./ramp { Ramp }
+import ./ramp { Ramp, only_duties_differ }
 import ./spare { spare }
 import ./tasks { Equipment, Task }
 import ./vehicle { Stand, Unit, stands }
@@ -105,10 +105,66 @@ pub fn recommend(ramp: Ramp) -> List<Move> {
     result.has(move) == moves_for(ramp, move.unit.equipment).has(move)
   }
 
+  claim are_possible(ramp, result) and leave_none_idle(ramp, result)
+  claim every at in 1..result.size { result[at - 1].job.spare(ramp) <= result[at].job.spare(ramp) }
+
   moves = Equipment.all.flat_map(equipment => moves_for(ramp, equipment))
   moves.sorted_by(move => move.job.spare(ramp))
 }
 
+// Each move pairs a free vehicle with a job that's waiting for one, and neither is in another.
+pub spec fn are_possible(ramp: Ramp, moves: [Move]) -> Bool {
+  (every move in moves {
+    ramp.vehicle(move.unit).duty == :free and is_waiting(ramp, move.job, move.unit.equipment)
+  })
+    and every later in 0..moves.size {
+      every earlier in 0..later {
+        moves[earlier].unit != moves[later].unit and moves[earlier].job != moves[later].job
+      }
+    }
+}
+
+// If a vehicle is free and has no move, every job that's waiting for its kind has one.
+spec fn leave_none_idle(ramp: Ramp, moves: [Move]) -> Bool {
+  every unit: Unit {
+    every job: Job {
+      if ramp.vehicle(unit).duty == :free and is_waiting(ramp, job, unit.equipment) {
+        any move in moves { move.unit == unit or move.job == job }
+      }
+    }
+  }
+}
+
+// Whether `after` is `before` with just these vehicles sent, to just these tasks.
+pub spec fn were_made(before: Ramp, after: Ramp, moves: [Move]) -> Bool {
+  only_duties_differ(before, after)
+    and (every move in moves {
+      after.is_sent(move.unit, move.job.stand)
+        and after.turn(move.job.stand).next_task(move.unit.equipment) == move.job.task
+    })
+    and every unit: Unit {
+      after.vehicle(unit) == before.vehicle(unit) or any move in moves { move.unit == unit }
+    }
+}
+
 pub fn follow(edit ramp: Ramp) {
-  for move in recommend(ramp) { ramp.send(move.unit, move.job.stand) }
+  claim were_made(old ramp, ramp, recommend(old ramp))
+
+  // No vehicle is taken off a job, and none is left idle while a task is waiting for its kind.
+  claim every unit: Unit {
+    (old ramp).vehicle(unit).duty == :free or ramp.vehicle(unit) == (old ramp).vehicle(unit)
+  }
+
+  claim every unit: Unit {
+    every job: Job {
+      not (ramp.vehicle(unit).duty == :free and is_waiting(ramp, job, unit.equipment))
+    }
+  }
+
+  moves = recommend(ramp)
+  for at, move in moves {
+    invariant were_made(old ramp, ramp, moves[..at])
+
+    ramp.send(move.unit, move.job.stand)
+  }
 }

@@ -36,3 +36,12 @@ test "following the advice leaves none" {
   follow(edit ramp)
   expect recommend(ramp) == [] and queue(ramp, :loader) == [Job { stand: 2, task: :unload }]
 }
+
+test "following the advice sends just the recommended vehicles" {
+  var ramp = ramp_with([flight(0, 30), flight(0, 40), flight(0, 50), flight(0, 20)])
+  ramp.send(:fueler_1, 2)
+  ramp.break_down(:tug_2, 5)
+  follow(edit ramp)
+  expect Unit.all.map(unit => ramp.vehicle(unit).duty)
+    == [:sent(0), :sent(3), :sent(2), :sent(3), :free, :broken(5)]
+}

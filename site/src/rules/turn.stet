@@ -107,7 +107,8 @@ pub fn Turn.is_ready(self, task: Task, now: Int) -> Bool {
 // The task that a vehicle of this kind would do here next.
 pub fn Turn.next_task(self, equipment: Equipment) -> Task? {
   claim match result {
-    some(task) => task.equipment == equipment and not @is_done(task)
+    some(task) =>
+      task.equipment == equipment and not @is_done(task) and (task != :load or @is_done(:unload))
     none => every task: Task {
       if task.equipment == equipment { @is_done(task) }
     }
