@@ -1,13 +1,24 @@
 // What will happen if every recommendation is followed from now on, and nothing else goes wrong.
 // A forecast is only given a Ramp, so it can't know of the surprises that are still to come.
 import ./advice { follow }
-import ./ramp { Ramp }
+import ./history { is_history, leads_up_to }
+import ./ramp { Ramp, only_duties_differ }
 import ./vehicle { Stand, Unit }
 
 // The ramp at each minute from now until the last aircraft has left.
 pub fn play_out(take start: Ramp) -> List<Ramp> {
+  claim result.size > 0 and only_duties_differ(old start, result[0])
+  claim is_history(result) and every at, ramp in result { ramp.now == (old start).now + at }
+  claim every at, ramp in result { ramp.is_over() == (at == result.size - 1) }
+
   var ramp = start, minutes = List<Ramp>()
   while not ramp.is_over() {
+    invariant only_duties_differ(old start, minutes.first() else ramp)
+    invariant leads_up_to(minutes, ramp) and ramp.now == (old start).now + minutes.size
+    invariant every at, earlier in minutes {
+      earlier.now == (old start).now + at and not earlier.is_over()
+    }
+
     follow(edit ramp)
     minutes.push(ramp)
     ramp = ramp.after_minute()

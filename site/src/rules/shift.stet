@@ -1,10 +1,12 @@
 // A shift that's being worked. It follows from its scenario and the coordinator's orders alone, so
 // it can be saved as those, and wound back by replaying fewer of them.
 import json { Json }
-import ./advice
+import ./advice { Move, were_made }
 import ./forecast
-import ./ramp { Ramp }
-import ./scenario { Scenario }
+import ./history { is_history, is_next_minute, leads_up_to }
+import ./ramp { Ramp, was_broken, was_released, was_sent }
+import ./scenario { Scenario, Surprise }
+import ./turn { Turn }
 import ./vehicle { Stand, Unit, stand_count }
 
 // If aircraft are still waiting after three hours, the relief finishes the shift.
@@ -24,13 +26,47 @@ pub type Shift {
   pub readonly past: List<Ramp> = [],
   pub readonly orders: List<Order> = [],
 }
+  // It began as its scenario says, and has gone on from there a minute at a time.
+  claim is_start_of(@scenario, @past.first() else @ramp)
+  claim leads_up_to(@past, @ramp)
+  claim @ramp.now == @past.size and every minute, earlier in @past { earlier.now == minute }
+
+spec fn is_start_of(scenario: Scenario, ramp: Ramp) -> Bool {
+  (every stand: Stand { ramp.turn(stand) == Turn(scenario.flights[stand]) })
+    and every unit: Unit { ramp.vehicle(unit).place == scenario.parked[Int(unit)] }
+}
 
 pub fn Shift.new(scenario: Scenario) -> Shift {
+  claim result.scenario == scenario and result.past.is_empty() and result.orders.is_empty()
+  claim result.ramp == Ramp(scenario.flights, scenario.parked)
+
   Shift { scenario, ramp: Ramp(scenario.flights, scenario.parked) }
+}
+
+spec fn was_obeyed(before: Ramp, after: Ramp, command: Command) -> Bool {
+  match command {
+    :send(unit, stand) => was_sent(before, after, unit, stand)
+    :release(unit) => was_released(before, after, unit)
+    :report_fault(unit) => was_broken(before, after, unit, fault_minutes)
+  }
 }
 
 // An order that would change nothing isn't recorded, so that Undo always has something to undo.
 pub fn Shift.give(edit self, command: Command) {
+  claim @scenario == old @scenario and @past == old @past
+  claim if (old @ramp).is_over() {
+    @ramp == old @ramp
+  } else {
+    was_obeyed(old @ramp, @ramp, command)
+  }
+
+  claim @orders
+    == if @ramp == old @ramp {
+      old @orders
+    } else {
+      old @orders + [Order { at: @ramp.now, command }]
+    }
+
   if @ramp.is_over() { return }
   before = copy @ramp
   match command {
@@ -42,8 +78,24 @@ pub fn Shift.give(edit self, command: Command) {
   if @ramp != before { @orders.push(Order { at: @ramp.now, command }) }
 }
 
+spec fn orders_for(moves: [Move], at: Int) -> [Order] {
+  moves.map(move => Order { at, command: :send(move.unit, move.job.stand) })
+}
+
 pub fn Shift.follow_advice(edit self) {
-  for move in advice.recommend(@ramp) { @give(:send(move.unit, move.job.stand)) }
+  spec recommended = advice.recommend(old @ramp)
+  claim @scenario == old @scenario and @past == old @past
+  claim were_made(old @ramp, @ramp, recommended)
+  claim @orders == old @orders + orders_for(recommended, @ramp.now)
+
+  moves = advice.recommend(@ramp)
+  for at, move in moves {
+    invariant @scenario == old @scenario and @past == old @past
+    invariant were_made(old @ramp, @ramp, moves[..at])
+    invariant @orders == old @orders + orders_for(moves[..at], @ramp.now)
+
+    @give(:send(move.unit, move.job.stand))
+  }
 }
 
 pub fn Shift.tick(edit self) {
@@ -57,14 +109,24 @@ pub fn Shift.tick(edit self) {
 
 fn Shift.pass_minute(edit self) {
   @past.push(@ramp)
-  @ramp = @ramp.after_minute()
-  for surprise in @scenario.surprises {
-    if surprise.at != @ramp.now { continue }
+  @ramp = next_minute(@ramp, @scenario.surprises)
+}
+
+fn next_minute(before: Ramp, surprises: [Surprise]) -> Ramp {
+  claim is_next_minute(before, result)
+
+  var ramp = before.after_minute()
+  for surprise in surprises {
+    invariant is_next_minute(before, ramp)
+
+    if surprise.at != ramp.now { continue }
     match surprise.mishap {
-      :late(stand, minutes) => @ramp.postpone(stand, minutes)
-      :breakdown(unit, minutes) => @ramp.break_down(unit, minutes)
+      :late(stand, minutes) => ramp.postpone(stand, minutes)
+      :breakdown(unit, minutes) => ramp.break_down(unit, minutes)
     }
   }
+
+  ramp
 }
 
 // The shift at `minute`, with each of these orders given at its own time.
@@ -97,7 +159,13 @@ pub fn Shift.undone(self) -> Shift {
 }
 
 // The ramp at every minute of the shift: what has happened, and then the forecast.
-pub fn Shift.timeline(self) -> List<Ramp> { @past + forecast.play_out(@ramp) }
+pub fn Shift.timeline(self) -> List<Ramp> {
+  claim is_history(result) and every minute, ramp in result { ramp.now == minute }
+  claim result.size > @past.size and result[..@past.size] == @past
+  claim result[result.size - 1].is_over()
+
+  @past + forecast.play_out(@ramp)
+}
 
 // The whole shift as the console would work it alone, which is the result to beat.
 pub fn on_autopilot(scenario: Scenario) -> Shift {

@@ -39,3 +39,22 @@ test "no orders can stop the aircraft from leaving in the end" (id: ScenarioId, 
   expect timeline[timeline.size - 1].is_over()
   for minute, ramp in timeline { expect ramp.now == minute }
 }
+
+test "following the advice is the same as sending each vehicle by hand" {
+  by_hand: List<Step> = [
+    :give(:send(:loader_1, 0)),
+    :give(:send(:fueler_1, 0)),
+    :give(:send(:loader_2, 2)),
+    :give(:send(:fueler_2, 2)),
+  ]
+  expect worked(:morning, [:follow_advice]) == worked(:morning, by_hand)
+}
+
+test "no order is taken once the last aircraft has left" (command: Command) {
+  ended = on_autopilot(scenario.scenario(:morning))
+  var shift = copy ended
+  shift.give(command)
+  shift.follow_advice()
+  shift.tick()
+  expect shift == ended
+}
