@@ -1,7 +1,8 @@
 // What it means for a list of ramps to be one that could really happen, a minute at a time.
 // Only claims use these.
-import ./ramp { Ramp, flights_go_on, vehicles_drive_on, work_goes_on }
-import ./vehicle { Stand }
+import ./ramp { Ramp, back_at, duty_a_minute_on, flights_go_on, vehicles_drive_on, work_goes_on }
+import ./scenario { Surprise }
+import ./vehicle { Stand, Unit }
 
 // Whether `after` can be the minute after `before`. Orders and surprises may change any duty, and
 // put off an aircraft that isn't here yet, but they do no work and move no vehicle.
@@ -23,4 +24,44 @@ pub spec fn is_history(ramps: [Ramp]) -> Bool {
 // Whether `ramp` can come next after these earlier minutes.
 pub spec fn leads_up_to(past: [Ramp], ramp: Ramp) -> Bool {
   is_history(past) and (past.size == 0 or is_next_minute(past[past.size - 1], ramp))
+}
+
+// Whether `after` is the minute after `before`, with no orders and just the surprises that are due.
+pub spec fn is_minute_with(surprises: [Surprise], before: Ramp, after: Ramp) -> Bool {
+  is_next_minute(before, after)
+    and (every stand: Stand {
+      after.turn(stand).arrives_at
+        == before.turn(stand).arrives_at
+          + if after.now < before.turn(stand).arrives_at {
+            minutes_late(surprises, after.now, stand)
+          } else {
+            0
+          }
+    })
+    and every unit: Unit {
+      match longest_breakdown(surprises, after.now, unit) {
+        0 => after.vehicle(unit).duty == duty_a_minute_on(before, after, unit)
+        minutes => back_at(after, unit) == max(back_at(before, unit), after.now + minutes)
+      }
+    }
+}
+
+spec fn minutes_late(surprises: [Surprise], at: Int, stand: Stand) -> Int {
+  claim result >= 0
+
+  surprises.sum(surprise => match surprise.mishap {
+    :late(which, minutes) if which == stand and surprise.at == at => minutes
+    else => 0
+  })
+}
+
+spec fn longest_breakdown(surprises: [Surprise], at: Int, unit: Unit) -> Int {
+  claim result >= 0
+
+  last = surprises.last() else return 0
+  others = longest_breakdown(surprises[..surprises.size - 1], at, unit)
+  match last.mishap {
+    :breakdown(which, minutes) if which == unit and last.at == at => max(others, minutes)
+    else => others
+  }
 }

@@ -3,7 +3,7 @@
 import json { Json }
 import ./advice { Move, were_made }
 import ./forecast
-import ./history { is_history, is_next_minute, leads_up_to }
+import ./history { is_history, is_minute_with, leads_up_to }
 import ./ramp { Ramp, was_broken, was_released, was_sent }
 import ./scenario { Scenario, Surprise }
 import ./turn { Turn }
@@ -30,6 +30,9 @@ pub type Shift {
   claim is_start_of(@scenario, @past.first() else @ramp)
   claim leads_up_to(@past, @ramp)
   claim @ramp.now == @past.size and every minute, earlier in @past { earlier.now == minute }
+  // The clock stops when the last aircraft leaves, and the relief never hands a shift back.
+  claim every earlier in @past { not earlier.is_over() }
+  claim @ramp.now < handover_minute or @ramp.is_over()
 
 spec fn is_start_of(scenario: Scenario, ramp: Ramp) -> Bool {
   (every stand: Stand { ramp.turn(stand) == Turn(scenario.flights[stand]) })
@@ -98,26 +101,35 @@ pub fn Shift.follow_advice(edit self) {
   }
 }
 
+// A minute passes. If that brings the handover, the relief works all of the rest.
 pub fn Shift.tick(edit self) {
+  claim @scenario == old @scenario and @orders == old @orders
+  claim if (old @ramp).is_over() {
+    self == old self
+  } else if (old @ramp).now + 1 < handover_minute {
+    @past == old @past + [old @ramp] and is_minute_with(@scenario.surprises, old @ramp, @ramp)
+  } else {
+    @past.starts_with(old @past + [old @ramp]) and @ramp.is_over()
+  }
+
   if @ramp.is_over() { return }
-  @pass_minute()
-  while @ramp.now >= handover_minute and not @ramp.is_over() {
+  loop {
+    invariant self == old self
+      or (@past.starts_with(old @past + [old @ramp]) and (old @ramp).now + 1 >= handover_minute)
+
+    @past.push(@ramp)
+    @ramp = next_minute(@ramp, @scenario.surprises)
+    if @ramp.now < handover_minute or @ramp.is_over() { return }
     advice.follow(edit @ramp)
-    @pass_minute()
   }
 }
 
-fn Shift.pass_minute(edit self) {
-  @past.push(@ramp)
-  @ramp = next_minute(@ramp, @scenario.surprises)
-}
-
 fn next_minute(before: Ramp, surprises: [Surprise]) -> Ramp {
-  claim is_next_minute(before, result)
+  claim is_minute_with(surprises, before, result)
 
   var ramp = before.after_minute()
-  for surprise in surprises {
-    invariant is_next_minute(before, ramp)
+  for at, surprise in surprises {
+    invariant is_minute_with(surprises[..at], before, ramp)
 
     if surprise.at != ramp.now { continue }
     match surprise.mishap {

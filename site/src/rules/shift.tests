@@ -1,5 +1,5 @@
 import ./helpers { Step, worked }
-import ./scenario { ScenarioId }
+import ./scenario { Mishap, ScenarioId }
 
 test "replaying the orders gives the same shift" (id: ScenarioId, steps: List<Step>) {
   shift = worked(id, steps)
@@ -57,4 +57,15 @@ test "no order is taken once the last aircraft has left" (command: Command) {
   shift.follow_advice()
   shift.tick()
   expect shift == ended
+}
+
+// The flight at stand 3 is due in at minute 6, and the one at stand 1 at minute 14.
+test "surprises at one minute all count, but an aircraft that has landed can't be late" {
+  mishaps: List<Mishap> = [
+    :breakdown(:tug_1, 9), :late(1, 2), :breakdown(:tug_1, 4), :late(1, 3), :late(3, 5),
+  ]
+  surprises = mishaps.map(mishap => Surprise { at: 6, mishap })
+  ramp = replay(Scenario { ..scenario.scenario(:morning), surprises }, [], 6).ramp
+  expect ramp.vehicle(:tug_1).duty == :broken(15) and ramp.vehicle(:tug_2).duty == :free
+  expect (ramp.turn(1).arrives_at, ramp.turn(3).arrives_at) == (19, 6)
 }
