@@ -2,6 +2,7 @@
 // it can be saved as those, and wound back by replaying fewer of them.
 import json { Json }
 import ./advice { Move, were_made }
+import ./course { is_course_of, with_order }
 import ./forecast
 import ./history { is_history, is_minute_with, leads_up_to }
 import ./ramp { Ramp, was_broken, was_released, was_sent }
@@ -33,6 +34,9 @@ pub type Shift {
   // The clock stops when the last aircraft leaves, and the relief never hands a shift back.
   claim every earlier in @past { not earlier.is_over() }
   claim @ramp.now < handover_minute or @ramp.is_over()
+  // Every minute of it follows from its scenario and the orders that it has recorded.
+  claim is_course_of(@scenario, @orders, @past, @ramp)
+  claim every order in @orders { 0 <= order.at <= @ramp.now }
 
 spec fn is_start_of(scenario: Scenario, ramp: Ramp) -> Bool {
   (every stand: Stand { ramp.turn(stand) == Turn(scenario.flights[stand]) })
@@ -70,7 +74,21 @@ pub fn Shift.give(edit self, command: Command) {
       old @orders + [Order { at: @ramp.now, command }]
     }
 
+  claim with_order(old @ramp, command) == some(@ramp)
+
   if @ramp.is_over() { return }
+  prove every minute in 0..@ramp.now {
+    course.ramp_at(@scenario, @orders + [Order { at: @ramp.now, command }], minute)
+      == course.ramp_at(@scenario, @orders, minute)
+  } by {
+    course.an_order_changes_nothing_earlier(
+      @scenario,
+      @orders,
+      Order { at: @ramp.now, command },
+      minute,
+    )
+  }
+
   before = copy @ramp
   match command {
     :send(unit, stand) => @ramp.send(unit, stand)
@@ -119,12 +137,13 @@ pub fn Shift.tick(edit self) {
 
     @past.push(@ramp)
     @ramp = next_minute(@ramp, @scenario.surprises)
+    proof course.other_minutes_orders_do_nothing(@ramp, @orders, @ramp.now)
     if @ramp.now < handover_minute or @ramp.is_over() { return }
     advice.follow(edit @ramp)
   }
 }
 
-fn next_minute(before: Ramp, surprises: [Surprise]) -> Ramp {
+pub fn next_minute(before: Ramp, surprises: [Surprise]) -> Ramp {
   claim is_minute_with(surprises, before, result)
 
   var ramp = before.after_minute()
