@@ -80,3 +80,58 @@ pub proof fn other_minutes_orders_do_nothing(start: Ramp, orders: [Order], minut
     other_minutes_orders_do_nothing(start, orders[..orders.size - 1], minute)
   }
 }
+
+pub proof fn the_relief_takes_no_orders(
+  scenario: Scenario,
+  a: [Order],
+  b: [Order],
+  from: Int,
+  minute: Int,
+) {
+  require handover_minute - 1 <= from <= minute
+  require ramp_at(scenario, a, from) == ramp_at(scenario, b, from)
+  claim ramp_at(scenario, a, minute) == ramp_at(scenario, b, minute)
+
+  if minute > from { the_relief_takes_no_orders(scenario, a, b, from, minute - 1) }
+}
+
+pub proof fn an_ended_shift_takes_no_orders(ramp: Ramp, orders: [Order], minute: Int) {
+  require ramp.is_over()
+  claim with_orders(ramp, orders, minute) == some(ramp)
+
+  if orders.size > 0 {
+    an_ended_shift_takes_no_orders(ramp, orders[..orders.size - 1], minute)
+  }
+}
+
+pub proof fn later_orders_can_be_dropped(
+  scenario: Scenario,
+  orders: [Order],
+  from: Int,
+  minute: Int,
+) {
+  require 0 <= minute < from
+
+  spec kept = orders.filter(order => order.at < from)
+  claim ramp_at(scenario, kept, minute) == ramp_at(scenario, orders, minute)
+
+  if minute > 0 {
+    later_orders_can_be_dropped(scenario, orders, from, minute - 1)
+  }
+
+  prove every start: Ramp {
+    with_orders(start, kept, minute) == with_orders(start, orders, minute)
+  } by {
+    later_orders_do_nothing_yet(start, orders, from, minute)
+  }
+}
+
+proof fn later_orders_do_nothing_yet(start: Ramp, orders: [Order], from: Int, minute: Int) {
+  require minute < from
+  claim with_orders(start, orders.filter(order => order.at < from), minute)
+    == with_orders(start, orders, minute)
+
+  if orders.size > 0 {
+    later_orders_do_nothing_yet(start, orders[..orders.size - 1], from, minute)
+  }
+}

@@ -2,7 +2,7 @@
 // it can be saved as those, and wound back by replaying fewer of them.
 import json { Json }
 import ./advice { Move, were_made }
-import ./course { is_course_of, with_order }
+import ./course { a_minute_after, is_course_of, is_past_of, ramp_at, with_order, with_orders }
 import ./forecast
 import ./history { is_history, is_minute_with, leads_up_to }
 import ./ramp { Ramp, was_broken, was_released, was_sent }
@@ -36,7 +36,7 @@ pub type Shift {
   claim @ramp.now < handover_minute or @ramp.is_over()
   // Every minute of it follows from its scenario and the orders that it has recorded.
   claim is_course_of(@scenario, @orders, @past, @ramp)
-  claim every order in @orders { 0 <= order.at <= @ramp.now }
+  claim every order in @orders { 0 <= order.at <= @ramp.now and order.at < handover_minute }
 
 spec fn is_start_of(scenario: Scenario, ramp: Ramp) -> Bool {
   (every stand: Stand { ramp.turn(stand) == Turn(scenario.flights[stand]) })
@@ -78,8 +78,8 @@ pub fn Shift.give(edit self, command: Command) {
 
   if @ramp.is_over() { return }
   prove every minute in 0..@ramp.now {
-    course.ramp_at(@scenario, @orders + [Order { at: @ramp.now, command }], minute)
-      == course.ramp_at(@scenario, @orders, minute)
+    ramp_at(@scenario, @orders + [Order { at: @ramp.now, command }], minute)
+      == ramp_at(@scenario, @orders, minute)
   } by {
     course.an_order_changes_nothing_earlier(
       @scenario,
@@ -130,6 +130,10 @@ pub fn Shift.tick(edit self) {
     @past.starts_with(old @past + [old @ramp]) and @ramp.is_over()
   }
 
+  claim if not (old @ramp).is_over() and (old @ramp).now + 1 < handover_minute {
+    a_minute_after(old @ramp, @scenario.surprises) == some(@ramp)
+  }
+
   if @ramp.is_over() { return }
   loop {
     invariant self == old self
@@ -160,22 +164,78 @@ pub fn next_minute(before: Ramp, surprises: [Surprise]) -> Ramp {
   ramp
 }
 
+// Whether the shift has been worked by these orders up to `minute`, or to its end if that comes
+// first or the relief has taken over.
+spec fn is_replay_of(shift: Shift, scenario: Scenario, orders: [Order], minute: Int) -> Bool {
+  shift.scenario == scenario
+    and is_course_of(scenario, orders, shift.past, shift.ramp)
+    and (every order in shift.orders { orders.has(order) })
+    and (shift.ramp.now >= minute or shift.ramp.is_over())
+    and (shift.ramp.now <= max(minute, 0) or minute >= handover_minute)
+}
+
 // The shift at `minute`, with each of these orders given at its own time.
 pub fn replay(scenario: Scenario, orders: [Order], minute: Int) -> Shift {
+  claim is_replay_of(result, scenario, orders, minute)
+
   var shift = Shift(scenario)
   loop {
-    for order in orders {
+    invariant shift.scenario == scenario and is_past_of(scenario, orders, shift.past)
+    invariant every order in shift.orders { orders.has(order) }
+    invariant shift.ramp.now <= max(minute, 0) or minute >= handover_minute
+    invariant ramp_at(scenario, orders, shift.ramp.now)
+      == with_orders(shift.ramp, orders, shift.ramp.now)
+
+    spec begun = shift
+    for at, order in orders {
+      invariant shift.scenario == scenario and shift.past == begun.past
+      invariant every it in shift.orders { orders.has(it) }
+      invariant with_orders(begun.ramp, orders[..at], begun.ramp.now) == some(shift.ramp)
+
       if order.at == shift.ramp.now { shift.give(order.command) }
     }
 
     if shift.ramp.now >= minute or shift.ramp.is_over() { return shift }
+    spec before = shift
+    prove is_course_of(scenario, orders, before.past, before.ramp)
     shift.tick()
+    prove every later in before.ramp.now..=shift.ramp.now {
+      if before.ramp.now + 1 >= handover_minute {
+        ramp_at(scenario, orders, later) == ramp_at(scenario, shift.orders, later)
+      }
+    } by {
+      course.the_relief_takes_no_orders(scenario, orders, shift.orders, before.ramp.now, later)
+    }
+
+    prove if shift.ramp.is_over() {
+      with_orders(shift.ramp, orders, shift.ramp.now) == some(shift.ramp)
+    } by {
+      course.an_ended_shift_takes_no_orders(shift.ramp, orders, shift.ramp.now)
+    }
   }
+}
+
+// Saving a shift as its orders and its minute loses none of what has happened.
+pub proof fn replaying_gives_the_same_shift(shift: Shift) {
+  spec again = replay(shift.scenario, shift.orders, shift.ramp.now)
+  claim again.ramp == shift.ramp and again.past == shift.past
 }
 
 // The shift as it was when this minute began, before any of that minute's orders.
 pub fn Shift.rewound_to(self, minute: Int) -> Shift {
-  replay(@scenario, @orders.filter(order => order.at < minute), minute)
+  claim is_replay_of(result, @scenario, @orders.filter(order => order.at < minute), minute)
+
+  // Going back changes nothing that came before.
+  claim if 0 <= minute <= @ramp.now and minute < handover_minute { result.past == @past[..minute] }
+
+  kept = @orders.filter(order => order.at < minute)
+  prove every earlier in 0..minute {
+    ramp_at(@scenario, kept, earlier) == ramp_at(@scenario, @orders, earlier)
+  } by {
+    course.later_orders_can_be_dropped(@scenario, @orders, minute, earlier)
+  }
+
+  replay(@scenario, kept, minute)
 }
 
 // The minute from which to try a wait again, which leaves time for the longest drive.
@@ -185,7 +245,22 @@ pub fn retry_minute(wait_began: Int) -> Int {
 
 // The shift as it was just before the last order.
 pub fn Shift.undone(self) -> Shift {
+  // It takes back that one order, and changes nothing that came before it.
+  claim match @orders.last() {
+    some(order) => is_replay_of(result, @scenario, @orders[..@orders.size - 1], order.at)
+      and result.past == @past[..order.at]
+    none => result == self
+  }
+
   last = @orders.last() else return self
+  spec kept = @orders[..@orders.size - 1]
+  prove kept + [last] == @orders
+  prove every earlier in 0..last.at {
+    ramp_at(@scenario, kept, earlier) == ramp_at(@scenario, @orders, earlier)
+  } by {
+    course.an_order_changes_nothing_earlier(@scenario, kept, last, earlier)
+  }
+
   replay(@scenario, @orders[..@orders.size - 1], last.at)
 }
 

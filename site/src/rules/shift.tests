@@ -69,3 +69,27 @@ test "surprises at one minute all count, but an aircraft that has landed can't b
   expect ramp.vehicle(:tug_1).duty == :broken(15) and ramp.vehicle(:tug_2).duty == :free
   expect (ramp.turn(1).arrives_at, ramp.turn(3).arrives_at) == (19, 6)
 }
+
+// Saved text can hold any orders at all.
+test "a replay gives each order at its own minute, and skips those that never come due" {
+  orders = [
+    Order { at: 4, command: :send(:tug_1, 5) },
+    Order { at: -1, command: :report_fault(:tug_2) },
+    Order { at: 2, command: :send(:tug_1, 0) },
+    Order { at: 6, command: :report_fault(:tug_2) },
+  ]
+  morning = scenario.scenario(:morning)
+  steps: List<Step> = [
+    :pass(2), :give(:send(:tug_1, 0)), :pass(2), :give(:send(:tug_1, 5)), :pass(1),
+  ]
+  expect replay(morning, orders, 5) == worked(:morning, steps)
+  expect replay(morning, orders, Int.min_value()) == Shift(morning)
+}
+
+test "undo goes back from the relief's work to the last minute before it" {
+  morning = scenario.scenario(:morning)
+  var shift = replay(morning, [], 179)
+  shift.give(:report_fault(:tug_1))
+  shift.tick()
+  expect shift.ramp.is_over() and shift.undone() == replay(morning, [], 179)
+}
