@@ -1,14 +1,20 @@
 // The console's recommendations: each free vehicle goes to the ready task with the least spare
 // time.
 import ./ramp { Ramp, only_duties_differ }
-import ./spare { spare }
+import ./spare { spare, spare_when_ready }
 import ./tasks { Equipment, Task }
 import ./vehicle { Stand, Unit, stands }
 
 pub data Job { stand: Stand, task: Task }
 pub data Move { key unit: Unit, job: Job }
 
-pub fn Job.spare(self, ramp: Ramp) -> Int { spare(ramp.turn(@stand), ramp.now, @task) }
+pub fn Job.spare(self, ramp: Ramp) -> Int {
+  claim if ramp.turn(@stand).is_ready(@task, ramp.now) {
+    result == spare_when_ready(ramp.turn(@stand), ramp.now, @task)
+  }
+
+  spare(ramp.turn(@stand), ramp.now, @task)
+}
 
 // Whether the job is ready, needs this kind of vehicle, and has none on the way.
 spec fn is_waiting(ramp: Ramp, job: Job, equipment: Equipment) -> Bool {
@@ -71,10 +77,27 @@ pub fn moves_for(ramp: Ramp, equipment: Equipment) -> List<Move> {
     }
   }
 
+  // The moves go down the queue, and each takes the nearest free vehicle that's left.
+  claim every at, move in result { queue(ramp, equipment).get(at) == move.job }
+  claim every at, move in result {
+    every unit: Unit {
+      if unit.equipment == equipment and ramp.vehicle(unit).duty == :free {
+        is_no_farther(ramp, move.unit, unit, move.job.stand)
+          or any earlier in 0..at { result[earlier].unit == unit }
+      }
+    }
+  }
+
   free = Unit.all.filter(unit => unit.equipment == equipment and ramp.vehicle(unit).duty == :free)
   jobs = queue(ramp, equipment)
   units = nearest_for_each(ramp, free, jobs)
-  List.filled_by(units.size, at => Move { unit: units[at], job: jobs[at] })
+  moves = List.filled_by(units.size, at => Move { unit: units[at], job: jobs[at] })
+  prove every at, unit in units { moves[at].unit == unit and moves[at].job == jobs[at] }
+  prove every at, job in jobs {
+    if every move in moves { move.job != job } { at >= units.size }
+  }
+
+  moves
 }
 
 // Gives each job in turn the nearest of the vehicles that are left, until either runs out.
@@ -82,6 +105,12 @@ fn nearest_for_each(ramp: Ramp, free: [Unit], jobs: [Job]) -> List<Unit> {
   claim result.size <= jobs.size and every unit in result { free.has(unit) }
   claim result.size == jobs.size or every unit in free { result.has(unit) }
   claim are_distinct(result)
+  claim every at, taken in result {
+    every unit in free {
+      is_no_farther(ramp, taken, unit, jobs[at].stand)
+        or any earlier in 0..at { result[earlier] == unit }
+    }
+  }
 
   var chosen = List<Unit>()
   for job in jobs {
@@ -91,6 +120,10 @@ fn nearest_for_each(ramp: Ramp, free: [Unit], jobs: [Job]) -> List<Unit> {
   }
 
   chosen
+}
+
+spec fn is_no_farther(ramp: Ramp, unit: Unit, other: Unit, stand: Stand) -> Bool {
+  (ramp.vehicle(unit).place - stand).abs() <= (ramp.vehicle(other).place - stand).abs()
 }
 
 spec fn are_distinct<T: Equal>(items: [T]) -> Bool {

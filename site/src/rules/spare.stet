@@ -39,8 +39,20 @@ fn work_after(turn: Turn, task: Task) -> Int {
   }
 }
 
+// A ready task's spare time, from the brief: the time until the flight is due out, less the task's
+// own work and that of every task which waits for it.
+pub spec fn spare_when_ready(turn: Turn, now: Int, task: Task) -> Int {
+  opaque
+
+  following =
+    Task.all.sum(later => if turn.waits_for(later, task) { turn.minutes_left(later) } else { 0 })
+  turn.flight.due_out - now - turn.minutes_left(task) - following
+}
+
 // It's negative when the flight is bound to be that many minutes late because of this task.
 pub fn spare(turn: Turn, now: Int, task: Task) -> Int {
+  claim if turn.is_ready(task, now) { result == spare_when_ready(turn, now, task) }
+
   turn.flight.due_out - work_after(turn, task) - earliest_finish(turn, now, task)
 }
 

@@ -36,3 +36,8 @@ test "a task that's kept waiting takes over the departure" {
 test "nothing decides a flight that has left" {
   expect deciding_task(worked(Turn(flight(0, 12)), 9, Equipment.all), 9) is none
 }
+
+test "the pushback's spare time is just how early the flight will leave" {
+  turn = worked(Turn(flight(0, 12)), 8, Equipment.all)
+  expect spare(turn, 8, :push) == 3 and turn.after_minute(8, [:tug]).departed_at == some(9)
+}
