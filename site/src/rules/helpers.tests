@@ -1,6 +1,6 @@
 // Small ramps for the rules' tests, whose answers can be worked out by hand.
 import ./ramp { Ramp }
-import ./scenario { ScenarioId, scenario }
+import ./scenario { Scenario, ScenarioId, scenario }
 import ./shift { Command, Shift }
 import ./turn { Flight }
 
@@ -24,8 +24,10 @@ pub fn pass(edit ramp: Ramp, minutes: Int) {
 pub type Step = give(Command) | follow_advice | pass(Pause)
 pub type Pause = Int where 1 <= it <= 15
 
-pub fn worked(id: ScenarioId, steps: [Step]) -> Shift {
-  var shift = Shift(scenario(id))
+pub fn worked(id: ScenarioId, steps: [Step]) -> Shift { worked_from(scenario(id), steps) }
+
+pub fn worked_from(start: Scenario, steps: [Step]) -> Shift {
+  var shift = Shift(start)
   for step in steps {
     match step {
       :give(command) => shift.give(command)

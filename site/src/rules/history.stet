@@ -65,3 +65,10 @@ spec fn longest_breakdown(surprises: [Surprise], at: Int, unit: Unit) -> Int {
     else => others
   }
 }
+
+pub proof fn a_flight_keeps_its_timetable(ramps: [Ramp], stand: Stand, from: Int, to: Int) {
+  require is_history(ramps) and 0 <= from <= to < ramps.size
+  claim ramps[to].turn(stand).flight == ramps[from].turn(stand).flight
+
+  if to > from { a_flight_keeps_its_timetable(ramps, stand, from, to - 1) }
+}

@@ -94,6 +94,8 @@ fn Ramp.present_at(self, stand: Stand) -> List<Equipment> {
 
 // Whether the task gets worked on in the coming minute.
 pub fn Ramp.is_working(self, stand: Stand, task: Task) -> Bool {
+  claim result == (may_work(self, stand, task) and not @turn(stand).is_done(task))
+
   @turn(stand).can_work(task, @now, @present_at(stand))
 }
 

@@ -4,8 +4,10 @@
 // tasks make a chain in which every minute is either work or a wait with a cause. The first waits
 // use up the timetable's spare time, and the rest are the delay.
 import ./activity { Cause, activity, is_held_up_by, is_to_blame }
+import ./history { is_history, is_next_minute }
 import ./ramp { Ramp }
 import ./tasks { Task }
+import ./turn { Flight, Turn }
 import ./vehicle { Stand }
 
 // A stretch of the chain: a wait if it has a cause, and otherwise work. `cost` is how many of its
@@ -84,6 +86,23 @@ spec fn minutes_of_work(links: [Link]) -> Int {
   links.sum(link => if link.cause is none { link.to - link.from } else { 0 })
 }
 
+// How long a turnaround takes when nothing waits: the bags, the cabin or the fuel, and the
+// pushback.
+spec fn quickest(flight: Flight) -> Int {
+  [unload, load, clean, cater, fuel, push] = flight.work
+  max(max(unload + load, clean + cater), fuel) + push
+}
+
+// No chain that goes on from this task can have more work than this.
+spec fn work_ahead(turn: Turn, task: Task) -> Int {
+  turn.minutes_left(:push) + match task {
+    :unload => turn.minutes_left(:unload) + turn.minutes_left(:load)
+    :clean | :cater => turn.minutes_left(:clean) + turn.minutes_left(:cater)
+    :load | :fuel => turn.minutes_left(task)
+    :push => 0
+  }
+}
+
 // `timeline` has the ramp at every minute, up to one by which the flight has left.
 pub fn trace(timeline: [Ramp], stand: Stand) -> Trace {
   require timeline.size > 0
@@ -97,6 +116,11 @@ pub fn trace(timeline: [Ramp], stand: Stand) -> Trace {
   claim result.too_tight
     == max(minutes_of_work(result.links) - (last.flight.due_out - last.flight.due_in), 0)
 
+  // So it's never blamed for a minute that the flight could have saved with everything on hand.
+  claim if is_history(timeline) {
+    result.too_tight <= max(last.flight.due_in + quickest(last.flight) - last.flight.due_out, 0)
+  }
+
   turn = timeline[timeline.size - 1].turn(stand)
   departed_at = turn.departed_at else panic("a timeline runs until every aircraft has left")
   charge(chain(timeline, stand, turn.flight.due_in, departed_at), turn.delay())
@@ -108,6 +132,9 @@ fn chain(timeline: [Ramp], stand: Stand, from: Int, to: Int) -> List<Link> {
   claim is_true_to(result, timeline, stand)
   claim leads_to_pushback(result, timeline, stand)
   claim minutes_of_work(result) + result.sum(link => waited(link)) == to - from
+  claim if is_history(timeline) {
+    minutes_of_work(result) <= quickest(timeline[timeline.size - 1].turn(stand).flight)
+  }
 
   var links = List<Link>(), task = Task.push
   for minute in reverse from..to {
@@ -120,14 +147,34 @@ fn chain(timeline: [Ramp], stand: Stand, from: Int, to: Int) -> List<Link> {
     invariant is_true_to(links, timeline, stand)
     invariant leads_to_pushback(links, timeline, stand)
     invariant minutes_of_work(links) + links.sum(it => waited(it)) == to - minute
+    invariant if is_history(timeline) and minute < to {
+      minute < timeline.size
+        and minutes_of_work(links) <= work_ahead(timeline[minute].turn(stand), task)
+    }
 
     link = link_at(timeline[minute], minute, stand, task)
+    prove if is_history(timeline) and minute + 1 < to {
+      is_next_minute(timeline[minute], timeline[minute + 1])
+    }
+
+    prove if is_history(timeline) and minute + 1 < to {
+      work_ahead(timeline[minute].turn(stand), link.task)
+        >= work_ahead(timeline[minute + 1].turn(stand), task)
+          + if link.cause is none { 1 } else { 0 }
+    }
+
     task = link.task
     if links.first() is some(next) and (next.task, next.cause) == (link.task, link.cause) {
       links[0].from -= 1
     } else {
       links.insert(0, link)
     }
+  }
+
+  prove if is_history(timeline) {
+    timeline[from].turn(stand).flight == timeline[timeline.size - 1].turn(stand).flight
+  } by {
+    history.a_flight_keeps_its_timetable(timeline, stand, from, timeline.size - 1)
   }
 
   links

@@ -1,8 +1,8 @@
 import ./forecast { play_out }
-import ./helpers { Step, flight, ramp_with, worked }
-import ./scenario { ScenarioId }
+import ./helpers { Step, flight, ramp_with, worked, worked_from }
+import ./scenario { Scenario, ScenarioId, Surprise }
 import ./turn { Flight }
-import ./vehicle { stands }
+import ./vehicle { Unit, stands }
 
 fn work(task: Task, from: Int, to: Int) -> Link { Link { task, cause: none, from, to } }
 
@@ -62,7 +62,40 @@ test "a chain covers the whole turnaround, and has all the work of each task on 
   id: ScenarioId,
   steps: List<Step>,
 ) {
-  timeline = worked(id, steps).timeline()
+  expect_whole_chains(worked(id, steps).timeline())
+}
+
+type Early = Int where 0 <= it <= 6
+type Brief = Int where 1 <= it <= 3
+data Plan { due_in: Early, due_out: Early, cleaners_at: Early, work: [Brief; 6] }
+data Trouble { at: Early, stand: Stand, unit: Unit, minutes: Brief }
+
+// With such small numbers, tasks often end together and flights are due out before they're due in.
+test "so does a chain on a crowded and impossible timetable" (
+  plans: [Plan; 6],
+  troubles: List<Trouble>,
+  steps: List<Step>,
+) {
+  flights = plans.map(plan => {
+    [a, b, c, d, e, f] = plan.work
+    Flight {
+      ..flight(plan.due_in, plan.due_out),
+      cleaners_at: plan.cleaners_at,
+      work: [a, b, c, d, e, f],
+    }
+  })
+
+  var surprises = List<Surprise>()
+  for Trouble { at, stand, unit, minutes } in troubles {
+    surprises.push(Surprise { at, mishap: :late(stand, minutes) })
+    surprises.push(Surprise { at: at * 3, mishap: :breakdown(unit, minutes) })
+  }
+
+  crowded = Scenario { title: "Crowded", summary: "", starts_at: 0, flights, surprises }
+  expect_whole_chains(worked_from(crowded, steps).timeline())
+}
+
+fn expect_whole_chains(timeline: [Ramp]) {
   for stand in stands {
     turn = timeline[timeline.size - 1].turn(stand)
     found = trace(timeline, stand)
