@@ -1,6 +1,9 @@
 // What it means for a list of ramps to be one that could really happen, a minute at a time.
 // Only claims use these.
-import ./ramp { Ramp, back_at, duty_a_minute_on, flights_go_on, vehicles_drive_on, work_goes_on }
+import ./ramp {
+  Ramp, back_at, duty_a_minute_on, flights_go_on, only_duties_differ, vehicles_drive_on,
+  work_goes_on,
+}
 import ./scenario { Surprise }
 import ./vehicle { Stand, Unit }
 
@@ -71,4 +74,19 @@ pub proof fn a_flight_keeps_its_timetable(ramps: [Ramp], stand: Stand, from: Int
   claim ramps[to].turn(stand).flight == ramps[from].turn(stand).flight
 
   if to > from { a_flight_keeps_its_timetable(ramps, stand, from, to - 1) }
+}
+
+pub proof fn histories_join(past: [Ramp], ahead: [Ramp]) {
+  require ahead.size > 0 and leads_up_to(past, ahead[0]) and is_history(ahead)
+  claim is_history(past + ahead)
+}
+
+pub proof fn orders_leave_the_past_alone(past: [Ramp], before: Ramp, after: Ramp) {
+  require leads_up_to(past, before) and only_duties_differ(before, after)
+  claim leads_up_to(past, after)
+}
+
+pub proof fn a_minute_adds_to_the_past(past: [Ramp], before: Ramp, after: Ramp) {
+  require leads_up_to(past, before) and is_next_minute(before, after)
+  claim leads_up_to(past + [before], after)
 }

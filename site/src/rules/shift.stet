@@ -139,11 +139,15 @@ pub fn Shift.tick(edit self) {
     invariant self == old self
       or (@past.starts_with(old @past + [old @ramp]) and (old @ramp).now + 1 >= handover_minute)
 
+    next = next_minute(@ramp, @scenario.surprises)
+    proof history.a_minute_adds_to_the_past(@past, @ramp, next)
     @past.push(@ramp)
-    @ramp = next_minute(@ramp, @scenario.surprises)
+    @ramp = next
     proof course.other_minutes_orders_do_nothing(@ramp, @orders, @ramp.now)
     if @ramp.now < handover_minute or @ramp.is_over() { return }
+    spec unsent = @ramp
     advice.follow(edit @ramp)
+    proof history.orders_leave_the_past_alone(@past, unsent, @ramp)
   }
 }
 
@@ -270,7 +274,10 @@ pub fn Shift.timeline(self) -> List<Ramp> {
   claim result.size > @past.size and result[..@past.size] == @past
   claim result[result.size - 1].is_over()
 
-  @past + forecast.play_out(@ramp)
+  ahead = forecast.play_out(@ramp)
+  proof history.orders_leave_the_past_alone(@past, @ramp, ahead[0])
+  proof history.histories_join(@past, ahead)
+  @past + ahead
 }
 
 // The whole shift as the console would work it alone, which is the result to beat.
