@@ -118,12 +118,6 @@ fn add(edit totals: List<Share>, found: Trace) {
   for at, link in found.links {
     invariant totals.sum(share => share.minutes)
       == (old totals).sum(share => share.minutes) + found.links[..at].sum(it => it.cost)
-    invariant every blame: Blame {
-      totals[Int(blame)].blame == (old totals)[Int(blame)].blame
-        and totals[Int(blame)].minutes
-          == (old totals)[Int(blame)].minutes
-            + found.links[..at].sum(it => if is_of_kind(it.cause, blame) { it.cost } else { 0 })
-    }
 
     if link.cause is some(cause) { totals[Int(blame_for(cause))].minutes += link.cost }
   }

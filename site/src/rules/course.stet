@@ -20,13 +20,15 @@ pub spec fn ramp_at(scenario: Scenario, orders: [Order], minute: Int) -> Ramp? {
   }
 }
 
+// `start` after those of the orders that are for this minute, in the order that they were given.
 pub spec fn with_orders(start: Ramp, orders: [Order], minute: Int) -> Ramp? {
   last = orders.last() else return start
   ramp = try with_orders(start, orders[..orders.size - 1], minute)
   if last.at == minute { with_order(ramp, last.command) } else { ramp }
 }
 
-pub fn first_ramp(scenario: Scenario) -> Ramp? { Ramp(scenario.flights, scenario.parked) }
+// The four kinds of step. Each is the real code, whose own claims say what it does.
+fn first_ramp(scenario: Scenario) -> Ramp? { Ramp(scenario.flights, scenario.parked) }
 
 pub fn a_minute_after(ramp: Ramp, surprises: [Surprise]) -> Ramp? { next_minute(ramp, surprises) }
 
@@ -42,7 +44,7 @@ pub fn with_order(before: Ramp, command: Command) -> Ramp? {
   ramp
 }
 
-pub fn with_relief(before: Ramp) -> Ramp? {
+fn with_relief(before: Ramp) -> Ramp? {
   if before.is_over() { return before }
   var ramp = before
   follow(edit ramp)

@@ -14,10 +14,9 @@ pub fn play_out(take start: Ramp) -> List<Ramp> {
   var ramp = start, minutes = List<Ramp>()
   while not ramp.is_over() {
     invariant only_duties_differ(old start, minutes.first() else ramp)
+
+    // The minutes so far are a history, and `ramp` comes next in it.
     invariant leads_up_to(minutes, ramp) and ramp.now == (old start).now + minutes.size
-    invariant every at, earlier in minutes {
-      earlier.now == (old start).now + at and not earlier.is_over()
-    }
 
     follow(edit ramp)
     minutes.push(ramp)

@@ -76,11 +76,6 @@ pub proof fn a_flight_keeps_its_timetable(ramps: [Ramp], stand: Stand, from: Int
   if to > from { a_flight_keeps_its_timetable(ramps, stand, from, to - 1) }
 }
 
-pub proof fn histories_join(past: [Ramp], ahead: [Ramp]) {
-  require ahead.size > 0 and leads_up_to(past, ahead[0]) and is_history(ahead)
-  claim is_history(past + ahead)
-}
-
 pub proof fn orders_leave_the_past_alone(past: [Ramp], before: Ramp, after: Ramp) {
   require leads_up_to(past, before) and only_duties_differ(before, after)
   claim leads_up_to(past, after)

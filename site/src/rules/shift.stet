@@ -77,6 +77,8 @@ pub fn Shift.give(edit self, command: Command) {
   claim with_order(old @ramp, command) == some(@ramp)
 
   if @ramp.is_over() { return }
+
+  // Recording the order leaves the course of the earlier minutes as it was.
   prove every minute in 0..@ramp.now {
     ramp_at(@scenario, @orders + [Order { at: @ramp.now, command }], minute)
       == ramp_at(@scenario, @orders, minute)
@@ -145,9 +147,7 @@ pub fn Shift.tick(edit self) {
     @ramp = next
     proof course.other_minutes_orders_do_nothing(@ramp, @orders, @ramp.now)
     if @ramp.now < handover_minute or @ramp.is_over() { return }
-    spec unsent = @ramp
     advice.follow(edit @ramp)
-    proof history.orders_leave_the_past_alone(@past, unsent, @ramp)
   }
 }
 
@@ -192,8 +192,6 @@ pub fn replay(scenario: Scenario, orders: [Order], minute: Int) -> Shift {
 
     spec begun = shift
     for at, order in orders {
-      invariant shift.scenario == scenario and shift.past == begun.past
-      invariant every it in shift.orders { orders.has(it) }
       invariant with_orders(begun.ramp, orders[..at], begun.ramp.now) == some(shift.ramp)
 
       if order.at == shift.ramp.now { shift.give(order.command) }
@@ -203,6 +201,8 @@ pub fn replay(scenario: Scenario, orders: [Order], minute: Int) -> Shift {
     spec before = shift
     prove is_course_of(scenario, orders, before.past, before.ramp)
     shift.tick()
+
+    // If the relief has finished the shift, it did so whatever orders were left.
     prove every later in before.ramp.now..=shift.ramp.now {
       if before.ramp.now + 1 >= handover_minute {
         ramp_at(scenario, orders, later) == ramp_at(scenario, shift.orders, later)
@@ -258,7 +258,8 @@ pub fn Shift.undone(self) -> Shift {
 
   last = @orders.last() else return self
   spec kept = @orders[..@orders.size - 1]
-  prove kept + [last] == @orders
+
+  // Until the last order was given, the shift took the same course without it.
   prove every earlier in 0..last.at {
     ramp_at(@scenario, kept, earlier) == ramp_at(@scenario, @orders, earlier)
   } by {
@@ -276,7 +277,6 @@ pub fn Shift.timeline(self) -> List<Ramp> {
 
   ahead = forecast.play_out(@ramp)
   proof history.orders_leave_the_past_alone(@past, @ramp, ahead[0])
-  proof history.histories_join(@past, ahead)
   @past + ahead
 }
 

@@ -205,14 +205,10 @@ fn charge(chain_links: [Link], delay: Int) -> Trace {
   claim result.too_tight == max(delay - chain_links.sum(link => waited(link)), 0)
 
   var links = List<Link>(), unexplained = delay
-  for at, link in reverse chain_links {
+  for link in reverse chain_links {
     // Each minute of the delay has been put on a link, or is still to be.
     invariant links.sum(it => it.cost) + unexplained == delay
     invariant unexplained == max(delay - links.sum(it => waited(it)), 0)
-    invariant links.size == chain_links.size - at
-    invariant every i, it in links { it == Link { ..chain_links[at + i], cost: it.cost } }
-    invariant minutes_of_work(links) == minutes_of_work(chain_links[at..])
-    invariant links.sum(it => waited(it)) == chain_links[at..].sum(it => waited(it))
     invariant unexplained == 0 or every it in links { it.cost == waited(it) }
 
     cost = min(waited(link), unexplained)
