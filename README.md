@@ -31,35 +31,52 @@ Press `?` for help and the keys. The shift and your best results are kept in the
 
 ## The rules, and what's proved
 
-The rules are in site/src/rules, which has no vars or views. The proofs cover every timetable and every series of moves, short of numbers so large that they overflow.
+The rules are in site/src/rules, which has no vars or views. The proofs cover every timetable and every series of moves. They say nothing about a call that panics, as when a number overflows, or that never ends.
 
 **No task starts before its prerequisites finish and its vehicle has driven there** (turn.stet, ramp.stet). It's proved that:
 - A task gains a minute of work exactly when its aircraft and crew are there, all that it waits for is finished, and a vehicle of the right kind was sent and has arrived.
-- A vehicle moves at most one stand a minute, and an order moves no vehicle and does no work.
+- A vehicle that was sent gets one stand nearer each minute, and any other stays put. An order moves no vehicle and does no work.
 - The cleaners and the caterers are never in the door together, and no aircraft is pushed back with other work unfinished.
+- Sending, calling off or breaking a vehicle changes that vehicle's duty and no other's, except that one whose stand is taken over is freed. No order repairs a vehicle.
+- As minutes pass, a vehicle keeps its job until the task ends, and a broken one stays broken until its repair is due. From then on it's free.
+
+Which kind of vehicle each task needs is a table in tasks.stet. The claims read that table too, so it's only tested.
 
 **A freed vehicle is recommended to the ready task with the least spare time** (advice.stet, spare.stet). It's proved that:
-- Each recommendation pairs a free vehicle with a ready task that has none, and no vehicle or task is in two.
+- Each recommendation pairs a free vehicle with a ready task that has none, and no vehicle or task is in two. The most urgent task gets the nearest free vehicle, and is listed first.
 - A ready task is only passed over when every free vehicle of its kind has a task with no more spare time.
-- A ready task that's kept waiting loses a minute of spare time each minute. A flight that can still be on time stays so exactly when every such task has some left.
+- Following the recommendations sends just those vehicles to just those tasks. Afterward no vehicle is idle while a ready task lacks one of its kind.
+- A ready task's spare time is the time until its flight is due out, less its own work and that of the tasks which wait for it. It loses a minute for each minute that it's kept waiting, and a flight that can still be on time stays so exactly when every such task has some left.
 - The task that's marked as deciding has the least spare time on its flight.
 
-That a vehicle is freed when its task ends, that the nearer one is chosen, and how ties are broken are only tested.
+How ties are broken is only tested. So is the spare time of a task that isn't ready, apart from the pushback's.
 
 **The minutes attributed to causes add up to the flight's delay** (trace.stet, blame.stet, activity.stet). It's proved that:
-- They add up for each flight, and the debrief's totals add up to the shift's delay.
-- Work is never blamed, and no wait for longer than it lasted. Only what's left after every wait on the chain is put down to a tight timetable.
-- When a minute's wait is put down to a vehicle that's driving, idle, broken or busy, that's what the vehicle was doing.
+- A flight's delay is the minutes from when it was due out to the end of its pushback, or 0 if it wasn't late. The causes add up to that.
+- The chain has every minute from when the aircraft was due in until it left, just once. Each task on it was holding up the next, through to the pushback.
+- Each of those minutes was really work, or a wait for the cause that's given: a late arrival, late cleaners, or a vehicle that was driving, idle, broken or busy.
+- Work is never blamed, and no wait for longer than it lasted. The first waits use up the spare time, and the later ones are blamed.
+- The timetable is blamed for just the minutes by which the chain's work doesn't fit in it, and never for one that the flight could have saved with everything on hand.
+- The debrief puts each minute under its own kind of cause, and its totals add up to the shift's delay.
 
-Finding the chain is only tested. On generated shifts, it covers the whole turnaround and follows real prerequisites, and the timetable is blamed for just the minutes that it's short of.
+That a trace never panics is only tested, on generated shifts and timetables.
 
-**Also only tested:** the estimates and what each move would save, that every shift comes to an end, Undo and going back, saving, and all that the page shows. Page tests read back the cards, the map, the charts, the trace and the debrief.
+**The page can only change the ramp through a `Shift`** (shift.stet, history.stet, course.stet). It's proved that:
+- Every minute that a shift has kept, and every minute of its forecast, follows from the one before by the rules above for work and driving.
+- Until the last aircraft has left, an order does just what it says, and is recorded exactly when it changes something. *Send all* gives just the recommended orders.
+- A tick is one minute, with just the surprises that are due. At three hours, the relief finishes the shift by the recommendations.
+- The ramp at every minute follows from the scenario and the recorded orders alone. So replaying them, as a reload does, gives the same ramp and the same past.
+- Undo replays all but the last order, and going back replays those from before the chosen minute. Neither changes an earlier minute.
+
+That a replay records the same list of orders again is only tested.
+
+**Also only tested:** that the estimates follow the recommendations, what each move would save, the delay to beat, that every shift comes to an end, writing and reading the saved text, that each control gives the order that it names, and all that the page shows. Page tests read back the cards, the map, the charts, the trace and the debrief, and one works a whole shift beside the rules.
 
 ## The code
 
 | In site/src | |
 |-|-|
-| rules/ | The simulation, the recommendations, the forecast and the trace |
+| rules/ | The simulation, the recommendations, the forecast and the trace. Only claims use history and course |
 | console, clock, picking, tracing, session, saving, keys | The page's state |
 | words, explain, news, bars | Plain functions that turn the rules' values into text and bars |
 | views/ | The panels, each with its styles |
