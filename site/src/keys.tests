@@ -1,4 +1,4 @@
-import test_tabs { css, open_tab, wait }
+import test_tabs { BrowserTab, css, open_tab, wait }
 
 with test_tabs
 
@@ -20,4 +20,17 @@ test "the help stops the clock, and keeps the keys to itself" {
   for key in ["a", "p", "?", "n"] { tab.press(key) }
   wait(5s)
   expect tab.is_visible("Beating the console") and tab.texts(css(".clock")) == ["06:00"]
+}
+
+test "the undo key takes back one move, however long it's held" {
+  tab = open_tab("/")
+  for key in ["a", "n", "n"] { tab.press(key) }
+  hold(tab, "u", 5)
+  expect tab.texts(css(".moves b")) == ["Fueling AU 317"]
+}
+
+fn hold(tab: BrowserTab, key: Str, repeats: Int) {
+  tab.key_down(key)
+  for _ in 0..repeats { tab.key_repeat(key) }
+  tab.key_up(key)
 }
