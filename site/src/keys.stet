@@ -8,7 +8,7 @@ import ./session
 
 pub type Shortcut = play | step | send_all | undo | pick(Unit) | cancel | help
 
-pub live commands: List<Command<Shortcut>> = [
+pub const commands: List<Command<Shortcut>> = [
   Command { id: :play, label: "Play or pause", keys: "p" },
   Command { id: :step, label: "Go on one minute", keys: "n" },
   Command { id: :send_all, label: "Send all that are recommended", keys: "a" },
@@ -24,7 +24,7 @@ fn pick_command(unit: Unit) -> Command<Shortcut> {
 var listener = shortcuts.Listener()
 
 pub fn press(event: KeyEvent) {
-  shortcut = @listener.press(event, @commands) else return
+  shortcut = @listener.press(event, commands) else return
   match shortcut {
     :play => clock.toggle()
     :step => clock.step()

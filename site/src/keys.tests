@@ -29,6 +29,22 @@ test "the undo key takes back one move, however long it's held" {
   expect tab.texts(css(".moves b")) == ["Fueling AU 317"]
 }
 
+test "a held key acts once, except that the clock goes on a minute for each repeat" {
+  set_time_limit(120s)
+  for at, command in commands {
+    held = open_tab("/", browser: "held {at}")
+    pressed = open_tab("/", browser: "pressed {at}")
+    for tab in [held, pressed] {
+      for key in ["a", "n"] { tab.press(key) }
+    }
+
+    hold(held, command.keys, 1)
+    for _ in 0..if command.id == :step { 2 } else { 1 } { pressed.press(command.keys) }
+    panels = css(".controls, aside, dialog")
+    expect held.texts(panels) == pressed.texts(panels)
+  }
+}
+
 fn hold(tab: BrowserTab, key: Str, repeats: Int) {
   tab.key_down(key)
   for _ in 0..repeats { tab.key_repeat(key) }
