@@ -25,6 +25,9 @@ var listener = shortcuts.Listener()
 
 pub fn press(event: KeyEvent) {
   shortcut = @listener.press(event, commands) else return
+
+  // A held key would flip a toggle back and forth, or undo a whole shift, and there's no redo.
+  if event.repeat and shortcut != :step { return }
   match shortcut {
     :play => clock.toggle()
     :step => clock.step()
