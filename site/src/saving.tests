@@ -48,3 +48,14 @@ test "two tabs each keep to their own shift" {
   wait(4600ms)
   expect first.texts(css(".clock")) == ["06:03"] and second.texts(css(".clock")) == ["18:33"]
 }
+
+test "a tab that's reloaded keeps its shift, though another tab has changed since" {
+  first = open_tab("/")
+  first.click("Send all")
+  for _ in 0..5 { first.click("+1 min") }
+  second = open_tab("/")
+  second.click("Change shift")
+  second.click("Start Evening storm")
+  first.reload()
+  expect first.texts(css(".shift-name, .clock")) == ["Morning wave", "06:05"]
+}
