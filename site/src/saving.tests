@@ -1,4 +1,4 @@
-import test_tabs { css, open_tab, wait }
+import test_tabs { BrowserTab, css, open_tab, wait }
 import ./playing { finish }
 
 with test_tabs
@@ -58,4 +58,37 @@ test "a tab that's reloaded keeps its shift, though another tab has changed sinc
   second.click("Start Evening storm")
   first.reload()
   expect first.texts(css(".shift-name, .clock")) == ["Morning wave", "06:05"]
+}
+
+type Side = left | right
+type Change = send_all | step | undo | reload
+
+fn shown(tab: BrowserTab) -> List<Text> { tab.texts(css(".shift-name, .clock, .duty")) }
+
+test "no reload changes a tab that has been worked in, and a new tab opens the latest change" (
+  changes: [(Side, Change); 8],
+) {
+  set_time_limit(120s)
+  tabs = [open_tab("/"), open_tab("/")]
+  tabs[0].press("n")
+  tabs[1].click("Change shift")
+  tabs[1].click("Start Evening storm")
+  var latest = shown(tabs[1])
+  for (side, change) in changes {
+    tab = tabs[Int(side)]
+    before = shown(tab)
+    match change {
+      :send_all => tab.press("a")
+      :step => tab.press("n")
+      :undo => tab.press("u")
+      :reload => {
+        tab.reload()
+        expect shown(tab) == before
+      }
+    }
+
+    if shown(tab) != before { latest = shown(tab) }
+  }
+
+  expect shown(open_tab("/")) == latest
 }
