@@ -15,7 +15,7 @@ It's a web page with no server, written in Stet. Stet's pages are experimental, 
 - **Choose a flight** to see the waits behind its delay, and go back to try one again.
 - **Beat the console,** which is the delay that comes of following every recommendation. There are three named shifts and 9,999 numbered ones.
 
-Press `?` for help and the keys. The shift and your best results are kept in the browser. If two tabs are open, the one that changed last is kept.
+Press `?` for help and the keys. The shift and your best results are kept in the browser. A tab that you've worked in keeps its own shift through a reload, and a new tab opens the one that changed last.
 
 ## Where the brief left a choice
 

@@ -13,22 +13,33 @@ Progress is Json
 data Best { id: ScenarioId, delay: Int }
 Best is Json
 
-live progress = storage.slot("ramp-progress", Progress {})
+// A tab that has been worked in comes back to its own shift, and any other opens the latest.
+live own_shift = storage.slot("ramp-tab-progress", Progress {}, area: :session)
+live latest_shift = storage.slot("ramp-progress", Progress {})
 live bests = storage.slot("ramp-bests", List<Best>())
 
-var is_restored = false
+live progress = Progress { id: console.id, orders: console.shift.orders, minute: console.ramp.now }
+
+// What this tab last restored or saved.
+var kept: Progress? = none
 
 task restore {
-  saved = @progress.value
+  saved = @own_shift.found else @latest_shift.value
   console.load(saved.id, replay(scenario(saved.id), saved.orders, saved.minute))
-  @is_restored = true
+  @kept = @progress
 }
 
 task save {
-  run while @is_restored
-  restart on console.id, console.shift.orders, console.ramp.now
+  run while @kept is not none
+  restart on @progress
 
-  @progress.set(Progress { id: console.id, orders: console.shift.orders, minute: console.ramp.now })
+  // Only a change is saved, so that a reload doesn't replace another tab's later work.
+  if @kept != @progress {
+    @kept = @progress
+    @own_shift.set(@progress)
+    @latest_shift.set(@progress)
+  }
+
   if console.ramp.is_over() {
     record(Best { id: console.id, delay: console.ramp.total_delay() })
   }

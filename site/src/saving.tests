@@ -65,16 +65,20 @@ type Change = send_all | step | undo | reload
 
 fn shown(tab: BrowserTab) -> List<Text> { tab.texts(css(".shift-name, .clock, .duty")) }
 
-test "no reload changes a tab that has been worked in, and a new tab opens the latest change" (
-  changes: [(Side, Change); 8],
-) {
+// A run in which each change, in either tab, is followed by every other.
+fn every_pair_of_changes() -> List<(Side, Change)> {
+  changes = Side.all.flat_map(side => Change.all.map(change => (side, change)))
+  changes.flat_map(first => changes.flat_map(second => [first, second]))
+}
+
+test "no reload changes a tab that has been worked in, and a new tab opens the latest change" {
   set_time_limit(120s)
   tabs = [open_tab("/"), open_tab("/")]
   tabs[0].press("n")
   tabs[1].click("Change shift")
   tabs[1].click("Start Evening storm")
   var latest = shown(tabs[1])
-  for (side, change) in changes {
+  for (side, change) in every_pair_of_changes() {
     tab = tabs[Int(side)]
     before = shown(tab)
     match change {
@@ -88,7 +92,35 @@ test "no reload changes a tab that has been worked in, and a new tab opens the l
     }
 
     if shown(tab) != before { latest = shown(tab) }
+    if change == :reload {
+      newcomer = open_tab("/")
+      expect shown(newcomer) == latest
+      newcomer.close()
+    }
+  }
+}
+
+test "a tab that goes back to the very first minute keeps that too" {
+  first = open_tab("/")
+  first.press("n")
+  second = open_tab("/")
+  second.click("Change shift")
+  second.click("Start Morning wave")
+  first.press("n")
+  second.reload()
+  expect second.texts(css(".clock")) == ["06:00"]
+}
+
+test "two tabs that finish together both keep their results" {
+  (first, second) = (open_tab("/"), open_tab("/"))
+  second.click("Change shift")
+  second.click("Start Midday crush")
+  for tab in [first, second] {
+    for control in ["Send without asking", "10×", "Play"] { tab.click(control) }
   }
 
-  expect shown(open_tab("/")) == latest
+  wait(20s)
+  first.click("Another shift")
+  expect first.texts(css(".to-beat"))
+    == ["22 min to beat · your best 22", "61 min to beat · your best 61", "75 min to beat"]
 }
