@@ -1,4 +1,4 @@
-import test_tabs { css, open_tab }
+import test_tabs { css, open_tab, role, wait }
 
 with test_tabs
 
@@ -34,4 +34,19 @@ test "choosing a flight brings its trace back" {
   tab.click("Departures")
   tab.click("Trace AU 317")
   expect tab.has_text(css(".trace h3"), "AU 317 to Athens")
+}
+
+test "the keyboard can read the vehicle plan, bar by bar" {
+  tab = open_tab("/")
+  tab.click("Vehicle plan")
+  for _ in 0..3 {
+    if tab.count(css(".chart :focus")) == 0 { tab.press("tab") }
+  }
+
+  expect tab.count(css(".chart :focus")) == 1
+  for expected in ["06:00–06:01: Driving to KV 204", "06:01–06:10: Unloading KV 204"] {
+    wait(1s)
+    expect tab.texts(role(:tooltip)) == [expected]
+    tab.press("right")
+  }
 }
