@@ -1,4 +1,5 @@
-import test_tabs { BrowserTab, css, open_tab, wait }
+import test_tabs { BrowserTab, css, open_tab, role, wait }
+import ./tracing { Report }
 
 with test_tabs
 
@@ -49,4 +50,33 @@ fn hold(tab: BrowserTab, key: Str, repeats: Int) {
   tab.key_down(key)
   for _ in 0..repeats { tab.key_repeat(key) }
   tab.key_up(key)
+}
+
+// Goes round the page by Tab, and along from each tooltip by the right arrow.
+fn count_tooltips_reached(tab: BrowserTab) -> Int {
+  var reached = 0
+  tab.focus("Change shift")
+  loop {
+    tab.press("tab")
+    if tab.is_focused("Change shift") { return reached }
+    while tab.count(css("[data-tip]:focus")) == 1 {
+      wait(1s)
+      expect tab.texts(role(:tooltip)) == [tab.attribute(css(":focus"), "data-tip") else ""]
+      reached += 1
+      place = tab.bounding_box(css(":focus"))
+      tab.press("right")
+      if tab.bounding_box(css(":focus")) == place { break }
+    }
+  }
+}
+
+test "the keyboard can show every tooltip that the mouse can" {
+  set_time_limit(120s)
+  tab = open_tab("/")
+  for key in ["a", "n", "n"] { tab.press(key) }
+  tab.click("Trace KV 204")
+  for report in Report.all {
+    tab.click(report.label)
+    expect count_tooltips_reached(tab) == tab.count(css("[data-tip]"))
+  }
 }
