@@ -81,7 +81,7 @@ That a replay records the same list of orders again is only tested.
 | words, explain, news, bars | Plain functions that turn the rules' values into text and bars |
 | views/ | The panels, each with its styles |
 
-It uses Stet's look, icons, dialog, tabs, toasts, tooltips and shortcuts, and extra/data_table for the departure board. These parts were left out:
+It uses Stet's look, icons, dialog, tabs, toasts, tooltips, shortcuts and list_keys, and extra/data_table for the departure board. These parts were left out:
 - extra/undo keeps copies of a document. A shift is already its list of orders, and replaying those gives Undo, going back and saving in one way.
 - extra/zoomable and extra/panes would pull the stands out of line with the cards under them.
 - extra/sortable puts rows in order, and here a vehicle has one job and no queue.

@@ -1,4 +1,5 @@
 // Rows of bars along the shift's minutes. All that's right of the present is forecast.
+import widgets/list_keys
 import ../bars { Look, Row }
 import ../console
 
@@ -7,9 +8,22 @@ pub view Chart(label: Str, rows: [Row], from: Int, to: Int, due: Int? = none) {
   live tick_step = if to - from > 120 { 30 } else { 10 }
   live now = console.ramp.now
 
+  // The bars are numbered through all the rows. Tab stops at one, and the arrows go to the others.
+  var last_focused = 0
+  live bar_count = rows.sum(row => row.bars.size)
+  live tab_stop = min(@last_focused, @bar_count - 1)
+
   fn percent(minutes: Int) -> F64 { 100.0 * F64(minutes) / F64(to - from) }
 
-  <div class="chart" role="img" aria-label={label}>
+  fn go_from(number: Size, event: KeyEvent) {
+    if event.alt or event.ctrl or event.meta { return }
+    move = list_keys.move_for(event.key, :row) else return
+    next = list_keys.item_after(move, number, @bar_count, :stop, _ => true) else return
+    event.prevent_default()
+    Window.focus("bar-{next}")
+  }
+
+  <div class="chart" role="group" aria-label={label}>
     <div class="names">
       for row in rows { <span>{row.name}</span> }
     </div>
@@ -21,12 +35,20 @@ pub view Chart(label: Str, rows: [Row], from: Int, to: Int, due: Int? = none) {
           </span>
         }
       }
-      for row in rows {
+      for row_at, row in rows {
         <div class="lane kind-{row.kind}" data-row={row.name}>
-          for bar in row.bars {
+          for at, bar in row.bars {
+            number = rows[..row_at].sum(above => above.bars.size) + at
+            tip = "{console.time(bar.from)}–{console.time(bar.to)}: {bar.tip}"
             <span
               class="bar look-{bar.look.name}"
-              data-tip="{console.time(bar.from)}–{console.time(bar.to)}: {bar.tip}"
+              id="bar-{number}"
+              role="img"
+              aria-label="{row.name}, {tip}"
+              tabindex={if number == @tab_stop { 0 } else { -1 }}
+              on.focus={@last_focused = number}
+              on.keydown={go_from(number, event)}
+              data-tip={tip}
               style.left="{percent(bar.from - from)}%"
               style.width="{percent(bar.to - bar.from)}%"
             >

@@ -42,6 +42,7 @@ pub view Help() {
       <div>
         <h3>"Keys"</h3>
         <shortcuts.Sheet commands={keys.commands}/>
+        <p class="muted">"In a chart, ← and → go from bar to bar."</p>
       </div>
     </div>
   </dialog.Dialog>

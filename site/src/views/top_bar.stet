@@ -29,13 +29,19 @@ pub view TopBar() {
 
 view Score() {
   <dl class="score">
-    <div data-tip="All six flights' delay, if you follow the recommendations from now on and nothing else goes wrong">
+    <div
+      tabindex="0"
+      data-tip="All six flights' delay, if you follow the recommendations from now on and nothing else goes wrong"
+    >
       <dt>
         if console.ramp.is_over() { "Total delay" } else { "Expected delay" }
       </dt>
       <dd class="figure">"{console.outcome.total_delay()} min"</dd>
     </div>
-    <div data-tip="The delay when the console works this shift alone, surprises and all">
+    <div
+      tabindex="0"
+      data-tip="The delay when the console works this shift alone, surprises and all"
+    >
       <dt>"To beat"</dt>
       <dd class="figure">"{console.delay_to_beat} min"</dd>
     </div>
