@@ -34,13 +34,11 @@ Press `?` for help and the keys. The shift and your best results are kept in the
 The rules are in site/src/rules, which has no vars or views. The proofs cover every timetable and every series of moves. They say nothing about a call that panics, as when a number overflows, or that never ends.
 
 **No task starts before its prerequisites finish and its vehicle has driven there** (turn.stet, ramp.stet). It's proved that:
-- A task gains a minute of work exactly when its aircraft and crew are there, all that it waits for is finished, and a vehicle of the right kind was sent and has arrived.
+- A task gains a minute of work exactly when its aircraft and crew are there, all that it waits for is finished, and a vehicle of the right kind was sent and has arrived. That's a belt loader for the bags, a fuel truck for fueling and a tug for the pushback.
 - A vehicle that was sent gets one stand nearer each minute, and any other stays put. An order moves no vehicle and does no work.
 - The cleaners and the caterers are never in the door together, and no aircraft is pushed back with other work unfinished.
 - Sending, calling off or breaking a vehicle changes that vehicle's duty and no other's, except that one whose stand is taken over is freed. No order repairs a vehicle.
 - As minutes pass, a vehicle keeps its job until the task ends, and a broken one stays broken until its repair is due. From then on it's free.
-
-Which kind of vehicle each task needs is a table in tasks.stet. The claims read that table too, so it's only tested.
 
 **A freed vehicle is recommended to the ready task with the least spare time** (advice.stet, spare.stet). It's proved that:
 - Each recommendation pairs a free vehicle with a ready task that has none, and no vehicle or task is in two. The most urgent task gets the nearest free vehicle, and is listed first.

@@ -130,6 +130,26 @@ pub spec fn work_goes_on(before: Ramp, after: Ramp) -> Bool {
   }
 }
 
+// Which vehicles each task needs, written without the tables of tasks and of vehicles. No aircraft
+// is fueled without a fuel truck, and no ready task is kept waiting for a kind that it doesn't
+// need.
+pub proof fn a_task_needs_its_own_kind_of_vehicle(ramp: Ramp, stand: Stand, task: Task) {
+  spec has_loader = is_at_work(ramp, :loader_1, stand) or is_at_work(ramp, :loader_2, stand)
+  spec has_fueler = is_at_work(ramp, :fueler_1, stand) or is_at_work(ramp, :fueler_2, stand)
+  spec has_tug = is_at_work(ramp, :tug_1, stand) or is_at_work(ramp, :tug_2, stand)
+  claim ramp.is_working(stand, task)
+    == (ramp.turn(stand).is_ready(task, ramp.now) and match task {
+      :unload | :load => has_loader
+      :fuel => has_fueler
+      :push => has_tug
+      :clean | :cater => true
+    })
+}
+
+spec fn is_at_work(ramp: Ramp, unit: Unit, stand: Stand) -> Bool {
+  ramp.vehicles[Int(unit)] == Vehicle { place: stand, duty: :sent(stand) }
+}
+
 // An aircraft keeps its timetable, and leaves at the end of the minute that ends its pushback.
 pub spec fn flights_go_on(before: Ramp, after: Ramp) -> Bool {
   every stand: Stand {
