@@ -45,9 +45,10 @@ The rules are in site/src/rules, which has no vars or views. The proofs cover ev
 - A ready task is only passed over when every free vehicle of its kind has a task with no more spare time.
 - Following the recommendations sends just those vehicles to just those tasks. Afterward no vehicle is idle while a ready task lacks one of its kind.
 - A ready task's spare time is the time until its flight is due out, less its own work and that of the tasks which wait for it. It loses a minute for each minute that it's kept waiting, and a flight that can still be on time stays so exactly when every such task has some left.
-- The task that's marked as deciding has the least spare time on its flight.
+- A task that isn't ready has the same figure, counted from the soonest that it can start.
+- The task that's marked as deciding has the least spare time on its flight, and isn't waiting for another that has as little.
 
-How ties are broken is only tested. So is the spare time of a task that isn't ready, apart from the pushback's.
+How other ties are broken is only tested.
 
 **The minutes attributed to causes add up to the flight's delay** (trace.stet, blame.stet, activity.stet). It's proved that:
 - A flight's delay is the minutes from when it was due out to the end of its pushback, or 0 if it wasn't late. The causes add up to that.

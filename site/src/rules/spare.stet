@@ -56,6 +56,33 @@ pub fn spare(turn: Turn, now: Int, task: Task) -> Int {
   turn.flight.due_out - work_after(turn, task) - earliest_finish(turn, now, task)
 }
 
+// When the task would end, going by its spare time and the work of the tasks which wait for it.
+spec fn implied_finish(turn: Turn, now: Int, task: Task) -> Int {
+  following =
+    Task.all.sum(later => if turn.waits_for(later, task) { turn.minutes_left(later) } else { 0 })
+  turn.flight.due_out - following - spare(turn, now, task)
+}
+
+// Even if a task isn't ready, its spare time has it start as soon as it can: once its aircraft and
+// its crew are there, and all that it waits for has ended.
+pub proof fn spare_time_allows_for_what_comes_first(turn: Turn, now: Size, task: Task) {
+  require not turn.is_done(task)
+
+  spec bags = max(held_until(turn, now, :unload, task), held_until(turn, now, :load, task))
+  spec cabin = max(held_until(turn, now, :clean, task), held_until(turn, now, :cater, task))
+  spec unblocked_at = max(max(bags, cabin), held_until(turn, now, :fuel, task))
+  claim implied_finish(turn, now, task)
+    == max(unblocked_at, turn.opens_at(task)) + turn.minutes_left(task)
+}
+
+spec fn held_until(turn: Turn, now: Int, earlier: Task, task: Task) -> Int {
+  if holds_up(turn, earlier, task) { implied_finish(turn, now, earlier) } else { now }
+}
+
+spec fn holds_up(turn: Turn, earlier: Task, task: Task) -> Bool {
+  turn.waits_for(task, earlier) and not turn.is_done(earlier)
+}
+
 // The task that decides the departure is the one with the least spare time. Those that follow it
 // have just as little, so a tie goes to a task that's waiting for no other.
 pub fn deciding_task(turn: Turn, now: Int) -> Task? {
@@ -63,6 +90,15 @@ pub fn deciding_task(turn: Turn, now: Int) -> Task? {
   claim if result is some(deciding) {
     not turn.is_done(deciding) and every task: Task {
       turn.is_done(task) or spare(turn, now, deciding) <= spare(turn, now, task)
+    }
+  }
+
+  // The pushback always has the least, so that alone wouldn't say which task needs attention.
+  claim if result is some(deciding) {
+    every earlier: Task {
+      if holds_up(turn, earlier, deciding) {
+        spare(turn, now, earlier) > spare(turn, now, deciding)
+      }
     }
   }
 
