@@ -40,15 +40,16 @@ The rules are in site/src/rules, which has no vars or views. The proofs cover ev
 - Sending, calling off or breaking a vehicle changes that vehicle's duty and no other's, except that one whose stand is taken over is freed. No order repairs a vehicle.
 - As minutes pass, a vehicle keeps its job until the task ends, and a broken one stays broken until its repair is due. From then on it's free.
 
-**A freed vehicle is recommended to the ready task with the least spare time** (advice.stet, spare.stet). It's proved that:
+**A freed vehicle is recommended to the ready task with the least spare time** (advice.stet, spare.stet, forecast.stet). It's proved that:
 - Each recommendation pairs a free vehicle with a ready task that has none, and no vehicle or task is in two. The most urgent task gets the nearest free vehicle, and is listed first.
-- A ready task is only passed over when every free vehicle of its kind has a task with no more spare time.
+- A ready task is only passed over when every free vehicle of its kind has a task with no more spare time. Of two with the same, the lower stand is served first.
 - Following the recommendations sends just those vehicles to just those tasks. Afterward no vehicle is idle while a ready task lacks one of its kind.
 - A ready task's spare time is the time until its flight is due out, less its own work and that of the tasks which wait for it. It loses a minute for each minute that it's kept waiting, and a flight that can still be on time stays so exactly when every such task has some left.
 - A task that isn't ready has the same figure, counted from the soonest that it can start.
 - The task that's marked as deciding has the least spare time on its flight, and isn't waiting for another that has as little.
+- The forecast behind the estimates sends just the recommended vehicles at each minute, and has no surprises.
 
-How other ties are broken is only tested.
+Other ties, as between two vehicles that are equally near, are left to the order of the tables.
 
 **The minutes attributed to causes add up to the flight's delay** (trace.stet, blame.stet, activity.stet). It's proved that:
 - A flight's delay is the minutes from when it was due out to the end of its pushback, or 0 if it wasn't late. The causes add up to that.
@@ -69,7 +70,7 @@ That a trace never panics is only tested, on generated shifts and timetables.
 
 That a replay records the same list of orders again is only tested.
 
-**Also only tested:** that the estimates follow the recommendations, what each move would save, the delay to beat, that every shift comes to an end, writing and reading the saved text, that each control gives the order that it names, and all that the page shows. Page tests read back the cards, the map, the charts, the trace and the debrief, and one works a whole shift beside the rules.
+**Also only tested:** what each move would save, the delay to beat, that every shift comes to an end, writing and reading the saved text, that each control gives the order that it names, and all that the page shows. Page tests read back the cards, the map, the charts, the trace and the debrief, and one works a whole shift beside the rules.
 
 ## The code
 

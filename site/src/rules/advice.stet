@@ -45,6 +45,14 @@ pub fn queue(ramp: Ramp, equipment: Equipment) -> List<Job> {
     every earlier in 0..later { result[earlier].spare(ramp) <= result[later].spare(ramp) }
   }
 
+  claim every later in 0..result.size {
+    every earlier in 0..later {
+      if result[earlier].spare(ramp) == result[later].spare(ramp) {
+        result[earlier].stand < result[later].stand
+      }
+    }
+  }
+
   claim are_distinct(result)
 
   waiting = stands.filter_map(stand => waiting_at(ramp, stand, equipment))

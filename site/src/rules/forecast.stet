@@ -1,9 +1,18 @@
 // What will happen if every recommendation is followed from now on, and nothing else goes wrong.
 // A forecast is only given a Ramp, so it can't know of the surprises that are still to come.
-import ./advice { follow }
+import ./advice { follow, recommend, were_made }
 import ./history { is_history, leads_up_to }
 import ./ramp { Ramp, only_duties_differ }
 import ./vehicle { Stand, Unit }
+
+spec fn is_advised(before: Ramp, after: Ramp) -> Bool {
+  were_made(before, after, recommend(before))
+}
+
+// The ramp as this minute of a forecast begins, before any vehicle is sent.
+spec fn begun_at(start: Ramp, minutes: [Ramp], at: Int) -> Ramp {
+  if at == 0 { start } else { minutes[at - 1].after_minute() }
+}
 
 // The ramp at each minute from now until the last aircraft has left.
 pub fn play_out(take start: Ramp) -> List<Ramp> {
@@ -11,12 +20,17 @@ pub fn play_out(take start: Ramp) -> List<Ramp> {
   claim is_history(result) and every at, ramp in result { ramp.now == (old start).now + at }
   claim every at, ramp in result { ramp.is_over() == (at == result.size - 1) }
 
+  // Nothing goes wrong in it, and at each minute just the recommended vehicles are sent.
+  claim every at in 0..result.size - 1 { is_advised(begun_at(old start, result, at), result[at]) }
+
   var ramp = start, minutes = List<Ramp>()
   while not ramp.is_over() {
     invariant only_duties_differ(old start, minutes.first() else ramp)
 
     // The minutes so far are a history, and `ramp` comes next in it.
     invariant leads_up_to(minutes, ramp) and ramp.now == (old start).now + minutes.size
+    invariant ramp == begun_at(old start, minutes, minutes.size)
+    invariant every at, minute in minutes { is_advised(begun_at(old start, minutes, at), minute) }
 
     follow(edit ramp)
     minutes.push(ramp)
