@@ -1,4 +1,4 @@
-import ./helpers { flight, ramp_with }
+import ./helpers { Step, flight, ramp_with, worked_from }
 import ./scenario { Scenario, ScenarioId, scenario }
 import ./shift { Shift, on_autopilot }
 import ./vehicle { stands }
@@ -8,6 +8,29 @@ test "the forecast comes true if nothing goes wrong" (id: ScenarioId) {
   worked = on_autopilot(calm)
   expect play_out(Shift(calm).ramp) == worked.past + [worked.ramp]
   expect expected_delay(Shift(calm).ramp) == worked.ramp.total_delay()
+}
+
+fn delay_by_the_advice(take start: Shift) -> Int {
+  var shift = start
+  while not shift.ramp.is_over() {
+    shift.follow_advice()
+    shift.tick()
+  }
+
+  shift.ramp.total_delay()
+}
+
+test "at any point in a calm shift, a move saves or costs just what was said" (
+  id: ScenarioId,
+  steps: List<Step>,
+  unit: Unit,
+  stand: Stand,
+) {
+  unmoved = worked_from(Scenario { ..scenario(id), surprises: [] }, steps)
+  var moved = copy unmoved
+  moved.give(:send(unit, stand))
+  expect effect_of(unmoved.ramp, unit, stand)
+    == delay_by_the_advice(moved) - delay_by_the_advice(unmoved)
 }
 
 // The flight at stand 2 needs 9 minutes and has 9. Its loader takes 2 to come, and so does its tug.
