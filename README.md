@@ -8,6 +8,15 @@ It's a web page with no server, written in Stet. Stet's pages are experimental, 
     stet prove          # proves the claims
     stet test           # runs the tests, some of them in Chromium
 
+## Questions for the owner
+
+The brief doesn't settle these. Each says what's built today, and what could be built in its place.
+
+1. **Should a late arrival be blamed for a delay?** It never is, on any shift. It's the first wait, the first waits use up the spare time, and no aircraft is later than that. In Evening storm, TN 740 comes 12 minutes late and leaves 10 late, and the arrival costs 0. The delay could be shared among the waits by their length, or put on the first ones.
+2. **Should spare time allow for a drive or a repair that's already known?** It doesn't, so a breakdown changes no figure until the minutes pass. In Morning wave at 06:17, KV 204 is estimated 2 minutes late for want of a fuel truck, but its fueling shows +12 and its loading is marked as deciding. Counting those waits would change the recommendations and the delays to beat.
+3. **Should a wait be blamed for more than avoiding it would save?** It can be, since one chain takes all the blame. TN 740's loading and fueling both end at 19:18, and the loaders get 9 minutes though the fuel was just as late. Likewise, one idle or broken vehicle is blamed by every task that's waiting for its kind. The trace could show the second chain too.
+4. **Should a shift be harder to lose?** Undo has no redo, *Work it again* drops the finished shift without asking, and only the shift that changed last outlasts its tab. The page could keep one for each timetable.
+
 ## Using it
 
 - **Send** the recommended vehicles and press **Play**. The clock waits whenever there's a new recommendation, unless you turn on *Send without asking*.
@@ -15,7 +24,7 @@ It's a web page with no server, written in Stet. Stet's pages are experimental, 
 - **Choose a flight** to see the waits behind its delay, and go back to try one again.
 - **Beat the console,** which is the delay that comes of following every recommendation. There are three named shifts and 9,999 numbered ones.
 
-Press `?` for help and the keys. The shift and your best results are kept in the browser. A tab that you've worked in keeps its own shift through a reload, and a new tab opens the one that changed last.
+Press `?` for help and the keys. A key that's held acts once, except the one that goes on a minute. The shift and your best results are kept in the browser. A tab that you've worked in keeps its own shift through a reload, and a new tab opens the one that changed last.
 
 ## Where the brief left a choice
 
