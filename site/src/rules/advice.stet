@@ -105,6 +105,11 @@ pub fn moves_for(ramp: Ramp, equipment: Equipment) -> List<Move> {
     if every move in moves { move.job != job } { at >= units.size }
   }
 
+  // If any job is left over, the vehicles ran out first.
+  prove units.size == jobs.size or every unit in free {
+    any move in moves { move.unit == unit }
+  }
+
   moves
 }
 
