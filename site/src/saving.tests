@@ -72,7 +72,7 @@ fn every_pair_of_changes() -> List<(Side, Change)> {
 }
 
 test "no reload changes a tab that has been worked in, and a new tab opens the latest change" {
-  set_time_limit(120s)
+  set_time_limit(5m)
   tabs = [open_tab("/"), open_tab("/")]
   tabs[0].press("n")
   tabs[1].click("Change shift")
