@@ -1,5 +1,5 @@
 // Steps that several page tests take.
-import test_tabs { BrowserTab, wait }
+import test_tabs { BrowserTab, css, wait }
 
 // Lets the console work the rest of the shift.
 pub fn finish(tab: BrowserTab) {
@@ -7,4 +7,10 @@ pub fn finish(tab: BrowserTab) {
   tab.click("10×")
   tab.click("Play")
   wait(20s)
+}
+
+// Goes on a minute at a time until the clock shows this time.
+pub fn step_to(tab: BrowserTab, time: Str) {
+  while tab.texts(css(".clock"))[0] < time { tab.click("+1 min") }
+  expect tab.texts(css(".clock")) == [time]
 }
