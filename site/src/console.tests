@@ -1,5 +1,8 @@
 import test_tabs { BrowserTab, css, open_tab }
-import ./rules/vehicle { Unit }
+import ./playing { open_shift }
+import ./rules/helpers { Step, worked }
+import ./rules/trace
+import ./rules/vehicle { Stand, Unit, stands }
 
 with test_tabs
 
@@ -44,4 +47,37 @@ test "the page keeps step with the rules through a whole shift, with every kind 
   }
 
   expect tab.texts(css(".result b")) == ["{expected.ramp.total_delay()}"]
+}
+
+// The tasks that a flight's chain has in the coming minute, or in its first if that's later.
+fn on_the_chain(expected: Shift, stand: Stand) -> List<Text> {
+  minute = max(expected.ramp.now, expected.ramp.turn(stand).flight.due_in)
+  links = trace.trace(expected.timeline(), stand).links
+  links.filter(link => link.from <= minute < link.to).map(link => link.task.label)
+}
+
+fn expect_marks(tab: BrowserTab, expected: Shift) {
+  board = tab.texts(css("tbody td:is(:nth-child(1), :nth-child(7))")).chunks(2)
+  expect tab.count(css(".deciding.done")) == 0
+  for stand in stands {
+    turn = expected.ramp.turn(stand)
+    marked = tab.texts(css("#flight-{stand + 1} .deciding b"))
+    expect marked == on_the_chain(expected, stand)
+    expect marked.size == if turn.departed_at is none { 1 } else { 0 }
+    expect board.any(row => row == [turn.flight.code, marked.first() else "Has left"])
+  }
+}
+
+test "at any point in any shift, the cards and the board name the task that's on each trace" (
+  id: ScenarioId,
+  steps: List<Step>,
+) {
+  set_time_limit(5m)
+  var expected = worked(id, steps)
+  tab = open_shift(id, expected)
+  tab.click("Departures")
+  expect_marks(tab, expected)
+  tab.press("n")
+  expected.tick()
+  expect_marks(tab, expected)
 }

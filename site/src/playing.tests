@@ -1,5 +1,8 @@
 // Steps that several page tests take.
-import test_tabs { BrowserTab, css, wait }
+import json
+import test_tabs { BrowserTab, css, open_blank_tab, wait }
+import ./rules/scenario { ScenarioId }
+import ./rules/shift { Shift }
 
 // Lets the console work the rest of the shift.
 pub fn finish(tab: BrowserTab) {
@@ -13,4 +16,13 @@ pub fn finish(tab: BrowserTab) {
 pub fn step_to(tab: BrowserTab, time: Str) {
   while tab.texts(css(".clock"))[0] < time { tab.click("+1 min") }
   expect tab.texts(css(".clock")) == [time]
+}
+
+// Opens the page on a shift that has been worked this far.
+pub fn open_shift(id: ScenarioId, saved: Shift) -> BrowserTab {
+  tab = open_blank_tab()
+  fields = `"id": ` + json.encode(id) + `, "orders": ` + json.encode(saved.orders)
+  tab.store(:local, "ramp-progress", "\{{fields}, \"minute\": {saved.ramp.now}}")
+  tab.visit("/")
+  tab
 }
