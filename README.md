@@ -13,7 +13,7 @@ It's a web page with no server, written in Stet. Stet's pages are experimental, 
 The brief doesn't settle these. Each says what's built today, and what could be built in its place.
 
 1. **Should a late arrival be blamed for a delay?** It never is, on any shift. It's the first wait, the first waits use up the spare time, and no aircraft is later than that. In Evening storm, TN 740 comes 12 minutes late and leaves 10 late, and the arrival costs 0. The delay could be shared among the waits by their length, or put on the first ones.
-2. **Should spare time allow for a drive or a repair that's already known?** It doesn't, so a breakdown changes no figure until the minutes pass. In Morning wave at 06:17, KV 204 is estimated 2 minutes late for want of a fuel truck, but its fueling shows +12 and its loading is marked as deciding. Counting those waits would change the recommendations and the delays to beat.
+2. **Should spare time allow for a drive or a repair that's already known?** It doesn't, so a breakdown changes no figure until the minutes pass. In Morning wave at 06:17, KV 204 is estimated 2 minutes late for want of a fuel truck, but its fueling shows +12. Counting those waits would change the recommendations and the delays to beat.
 3. **Should a wait be blamed for more than avoiding it would save?** It can be, since one chain takes all the blame. TN 740's loading and fueling both end at 19:18, and the loaders get 9 minutes though the fuel was just as late. Likewise, one idle or broken vehicle is blamed by every task that's waiting for its kind. The trace could show the second chain too.
 4. **Should a shift be harder to lose?** Undo has no redo, *Work it again* drops the finished shift without asking, and only the shift that changed last outlasts its tab. The page could keep one for each timetable.
 
@@ -35,6 +35,7 @@ Press `?` for help and the keys. A key that's held acts once, except the one tha
 - **Spare time** supposes that no task waits for a vehicle from now on. The **estimate** on a card plays the shift out by the recommendations, so it includes those waits. Neither knows of surprises that are still to come.
 - If two tasks have the same spare time, the lower stand is served first. The more urgent task gets the nearer vehicle.
 - A delay is traced back from the departure, through whichever task each one waited for longest. The first waits on that chain use up the timetable's spare time, and the later ones are blamed. So a late arrival can be listed as costing nothing, while a later wait pays for it. If two tasks finished together, only one is followed.
+- The task that's marked as **deciding**, on a card and on the board, is the one that the flight's chain has in the coming minute, at work or waiting. Before the aircraft is due in, it's the chain's first. So it can have more spare time than another, and it moves as soon as an order or a surprise changes the chain. A flight that has left has no mark.
 - A wait with no vehicle on the way is blamed on an idle vehicle if there is one, then on a broken one, and otherwise on both being busy.
 - After three hours, a relief finishes the shift by the recommendations.
 
@@ -55,7 +56,6 @@ The rules are in site/src/rules, which has no vars or views. The proofs cover ev
 - Following the recommendations sends just those vehicles to just those tasks. Afterward no vehicle is idle while a ready task lacks one of its kind.
 - A ready task's spare time is the time until its flight is due out, less its own work and that of the tasks which wait for it. It loses a minute for each minute that it's kept waiting, and a flight that can still be on time stays so exactly when every such task has some left.
 - A task that isn't ready has the same figure, counted from the soonest that it can start.
-- The task that's marked as deciding has the least spare time on its flight, and isn't waiting for another that has as little.
 - The forecast behind the estimates sends just the recommended vehicles at each minute, and has no surprises.
 
 Other ties, as between two vehicles that are equally near, are left to the order of the tables.
@@ -66,9 +66,10 @@ Other ties, as between two vehicles that are equally near, are left to the order
 - Each of those minutes was really work, or a wait for the cause that's given: a late arrival, late cleaners, or a vehicle that was driving, idle, broken or busy.
 - Work is never blamed, and no wait for longer than it lasted. The first waits use up the spare time, and the later ones are blamed.
 - The timetable is blamed for just the minutes by which the chain's work doesn't fit in it, and never for one that the flight could have saved with everything on hand.
+- A flight has one deciding task exactly until it has left. That task is unfinished, and is the one on the chain in the coming minute, or in the chain's first if the aircraft isn't due in yet.
 - The debrief puts each minute under its own kind of cause, and its totals add up to the shift's delay.
 
-That a trace never panics is only tested, on generated shifts and timetables.
+That a trace never panics is only tested, on generated shifts and timetables. So is that the cards and the board show the deciding task, on generated shifts.
 
 **The page can only change the ramp through a `Shift`** (shift.stet, history.stet, course.stet). It's proved that:
 - Every minute that a shift has kept, and every minute of its forecast, follows from the one before by the rules above for work and driving.

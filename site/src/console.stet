@@ -4,6 +4,8 @@ import ./news
 import ./rules/advice
 import ./rules/scenario { ScenarioId, scenario }
 import ./rules/shift { Command, Shift, on_autopilot }
+import ./rules/trace
+import ./rules/vehicle { stands }
 import ./words
 
 pub var id = ScenarioId.morning
@@ -15,6 +17,9 @@ pub live timeline = @shift.timeline()
 
 // The ramp as it's expected to be when the last aircraft has left.
 pub live outcome = @timeline[@timeline.size - 1]
+
+// For each stand, the task that decides its departure, until the flight has left.
+pub live deciding = stands.map(stand => trace.deciding_task(@timeline, stand, @ramp.now))
 
 // The delay that comes of following every recommendation, surprises and all.
 pub live delay_to_beat = on_autopilot(scenario(@id)).ramp.total_delay()

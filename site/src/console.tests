@@ -1,8 +1,7 @@
 import test_tabs { BrowserTab, css, open_tab }
 import ./playing { open_shift }
 import ./rules/helpers { Step, worked }
-import ./rules/trace
-import ./rules/vehicle { Stand, Unit, stands }
+import ./rules/vehicle { Stand, Unit }
 
 with test_tabs
 

@@ -76,6 +76,24 @@ pub proof fn a_flight_keeps_its_timetable(ramps: [Ramp], stand: Stand, from: Int
   if to > from { a_flight_keeps_its_timetable(ramps, stand, from, to - 1) }
 }
 
+pub proof fn a_flight_that_is_still_here_leaves_later(
+  ramps: [Ramp],
+  stand: Stand,
+  from: Int,
+  to: Int,
+) {
+  require is_history(ramps) and 0 <= from <= to < ramps.size
+  claim ramps[to].now >= ramps[from].now
+  claim if ramps[from].turn(stand).departed_at is none
+      and ramps[to].turn(stand).departed_at is some(left_at) {
+    left_at > ramps[from].now
+  }
+
+  if to > from {
+    a_flight_that_is_still_here_leaves_later(ramps, stand, from, to - 1)
+  }
+}
+
 pub proof fn orders_leave_the_past_alone(past: [Ramp], before: Ramp, after: Ramp) {
   require leads_up_to(past, before) and only_duties_differ(before, after)
   claim leads_up_to(past, after)

@@ -83,29 +83,6 @@ spec fn holds_up(turn: Turn, earlier: Task, task: Task) -> Bool {
   turn.waits_for(task, earlier) and not turn.is_done(earlier)
 }
 
-// The task that decides the departure is the one with the least spare time. Those that follow it
-// have just as little, so a tie goes to a task that's waiting for no other.
-pub fn deciding_task(turn: Turn, now: Int) -> Task? {
-  claim (result is none) == (turn.departed_at is not none)
-  claim if result is some(deciding) {
-    not turn.is_done(deciding) and every task: Task {
-      turn.is_done(task) or spare(turn, now, deciding) <= spare(turn, now, task)
-    }
-  }
-
-  // The pushback always has the least, so that alone wouldn't say which task needs attention.
-  claim if result is some(deciding) {
-    every earlier: Task {
-      if holds_up(turn, earlier, deciding) {
-        spare(turn, now, earlier) > spare(turn, now, deciding)
-      }
-    }
-  }
-
-  unfinished = Task.all.filter(task => not turn.is_done(task))
-  unfinished.min_by(task => (spare(turn, now, task), turn.blocker(task) is not none))
-}
-
 // The pushback's spare time is the flight's. A minute never adds to it, so it's no false alarm, and
 // with every vehicle on hand a minute takes nothing from it, so it's no false hope.
 pub proof fn the_flights_spare_time_is_exact(turn: Turn, now: Size, present: [Equipment]) {

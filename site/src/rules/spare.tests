@@ -11,9 +11,7 @@ fn worked(take start: Turn, minutes: Int, present: [Equipment]) -> Turn {
 
 // The bags take 7 minutes, the cabin 5 and the fuel 5, and then the pushback takes 2.
 test "spare time allows for the work that has to follow" {
-  turn = Turn(flight(0, 12))
-  expect spares(turn, 0) == [3, 3, 5, 5, 5, 3]
-  expect deciding_task(turn, 0) == some(:unload)
+  expect spares(Turn(flight(0, 12)), 0) == [3, 3, 5, 5, 5, 3]
 }
 
 test "spare time counts from the arrival, and not from now" {
@@ -23,18 +21,10 @@ test "spare time counts from the arrival, and not from now" {
 test "late cleaners leave the caterers time to spare" {
   turn = Turn(Flight { ..flight(0, 12), cleaners_at: 6 })
   expect spares(turn, 0) == [3, 3, 1, 5, 5, 1]
-  expect deciding_task(turn, 0) == some(:clean)
 }
 
-test "a task that's kept waiting takes over the departure" {
-  early = worked(Turn(flight(0, 12)), 1, [:loader])
-  expect deciding_task(early, 1) == some(:unload)
-  late = worked(Turn(flight(0, 12)), 6, [:loader])
-  expect deciding_task(late, 6) == some(:fuel) and spare(late, 6, :fuel) == -1
-}
-
-test "nothing decides a flight that has left" {
-  expect deciding_task(worked(Turn(flight(0, 12)), 9, Equipment.all), 9) is none
+test "a task that's kept waiting runs out of spare time" {
+  expect spare(worked(Turn(flight(0, 12)), 6, [:loader]), 6, :fuel) == -1
 }
 
 test "the pushback's spare time is just how early the flight will leave" {

@@ -126,6 +126,39 @@ pub fn trace(timeline: [Ramp], stand: Stand) -> Trace {
   charge(chain(timeline, stand, turn.flight.due_in, departed_at), turn.delay())
 }
 
+// The task that decides the departure at `now` is the one that the chain has in the coming minute,
+// at work or waiting. Before the aircraft is due in, it's the chain's first.
+pub fn deciding_task(timeline: [Ramp], stand: Stand, now: Int) -> Task? {
+  require 0 <= now < timeline.size
+  spec turn = timeline[now].turn(stand)
+  spec last = timeline[timeline.size - 1].turn(stand)
+  claim if result is some(task) and trace(timeline, stand) returns found {
+    any link in found.links {
+      link.task == task and link.from <= max(now, last.flight.due_in) < link.to
+    }
+  }
+
+  // A flight has one exactly until it has left, and it's never a task that's finished.
+  claim if is_history(timeline) and timeline[now].now == now {
+    match result {
+      some(task) => not turn.is_done(task)
+      none => turn.departed_at is not none
+    }
+  }
+
+  prove if is_history(timeline) { turn.flight == last.flight } by {
+    history.a_flight_keeps_its_timetable(timeline, stand, now, timeline.size - 1)
+  }
+
+  prove if is_history(timeline) and turn.departed_at is none and last.departed_at is some(left_at) {
+    left_at > timeline[now].now
+  } by {
+    history.a_flight_that_is_still_here_leaves_later(timeline, stand, now, timeline.size - 1)
+  }
+
+  trace(timeline, stand).links.first_where(link => now < link.to)?.task
+}
+
 fn chain(timeline: [Ramp], stand: Stand, from: Int, to: Int) -> List<Link> {
   proved require from < to
   claim covers(result, from, to) and every link in result { link.cost == 0 }

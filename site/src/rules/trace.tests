@@ -125,3 +125,26 @@ test "a flight that leaves on time still has its chain, and nothing is blamed" {
     work(:push, 10, 12),
   ]
 }
+
+// What decides the flight at stand 0 in each of its first minutes.
+fn deciding(ramp: Ramp, minutes: Int) -> List<Task?> {
+  timeline = play_out(ramp)
+  List.filled_by(minutes, now => deciding_task(timeline, 0, now))
+}
+
+fn during(minutes: Int, task: Task?) -> List<Task?> { List.filled(minutes, task) }
+
+test "each task of the chain decides in turn, from before the arrival until the flight has left" {
+  expect deciding(ramp_with([flight(2, 14)]), 13)
+    == during(5, :unload) + during(4, :load) + during(2, :push) + during(2, none)
+}
+
+test "a task decides while it waits, for its crew or for a repair" {
+  late_cleaners = ramp_with([Flight { ..flight(0, 12), cleaners_at: 6 }])
+  expect deciding(late_cleaners, 10) == during(9, :clean) + during(1, :push)
+
+  var no_fuel = ramp_with([flight(0, 12)])
+  no_fuel.break_down(:fueler_1, 6)
+  no_fuel.break_down(:fueler_2, 50)
+  expect deciding(no_fuel, 12) == during(11, :fuel) + during(1, :push)
+}

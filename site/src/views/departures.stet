@@ -2,7 +2,6 @@
 import fields
 import extra/data_table
 import ../console
-import ../rules/spare { deciding_task }
 import ../rules/vehicle { Stand, stands }
 
 data Departure {
@@ -46,6 +45,6 @@ fn departure(stand: Stand) -> Departure {
     due: console.time(turn.flight.due_out),
     departure: console.time(expected.departed_at else panic("every flight leaves in a forecast")),
     delay: expected.delay(),
-    status: deciding_task(turn, console.ramp.now)?.label else "Has left",
+    status: console.deciding[stand]?.label else "Has left",
   }
 }

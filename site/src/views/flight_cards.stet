@@ -2,7 +2,7 @@
 import icons { Icon }
 import ../console
 import ../rules/activity { activity }
-import ../rules/spare { deciding_task, spare }
+import ../rules/spare { spare }
 import ../rules/tasks { Task }
 import ../rules/vehicle { Stand, stands }
 import ../tracing
@@ -16,7 +16,6 @@ pub view FlightCards() {
 
 view FlightCard(stand: Stand) {
   live turn = console.ramp.turn(stand)
-  live deciding = deciding_task(@turn, console.ramp.now)
   live delay = console.outcome.turn(stand).delay()
   live has_left = @turn.departed_at is not none
 
@@ -55,7 +54,7 @@ view FlightCard(stand: Stand) {
     </p>
     <ul>
       for task in Task.all {
-        <TaskRow stand={stand} task={task} is_deciding={@deciding == task}/>
+        <TaskRow stand={stand} task={task} is_deciding={console.deciding[stand] == task}/>
       }
     </ul>
   </article>

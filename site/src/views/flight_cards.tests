@@ -28,15 +28,18 @@ test "spare time runs out for the tasks that are kept waiting, and for no others
   expect tab.texts(css("#flight-1 .done .doing")) == ["done at 06:12"]
 }
 
+// KV 562, at stand 4, will have to wait for a fuel truck.
 test "each card marks the task that decides its departure" {
   tab = open_tab("/")
-  expect tab.texts(css(".deciding b")) == List<Text>.filled(6, "Unloading")
+  expect tab.texts(css(".deciding b"))
+    == ["Unloading", "Unloading", "Unloading", "Fueling", "Unloading", "Unloading"]
 }
 
+// The loading will end at 06:21. The fueling takes 17 minutes, after a minute's drive.
 test "the mark moves to a task that's kept waiting" {
   tab = open_tab("/")
   tab.click("Send Loader 1 to KV 204")
-  for _ in 0..4 { tab.click("+1 min") }
+  for _ in 0..3 { tab.click("+1 min") }
   expect tab.texts(css("#flight-1 .deciding b")) == ["Unloading"]
   tab.click("+1 min")
   expect tab.texts(css("#flight-1 .deciding b")) == ["Fueling"]

@@ -24,8 +24,14 @@ pub view Help() {
         <h3>"Spare time"</h3>
         <p>
           "The number beside a task is how many more minutes it can lose before its flight is late. "
-          "The task with the least is outlined, and decides the departure. Spare time leaves out "
-          "future waits for vehicles, which the estimate at the top of the card includes."
+          "It leaves out drives, repairs and waits for vehicles, which the estimate at the top of "
+          "the card includes."
+        </p>
+        <h3>"The task that decides"</h3>
+        <p>
+          "The outlined task is the one that the flight's trace has on its chain right now, working "
+          "or waiting, or the chain's first if the aircraft isn't due yet. A task with more spare "
+          "time than another can decide, when it has longer to wait for a vehicle."
         </p>
         <h3>"Beating the console"</h3>
         <p>
