@@ -1,5 +1,5 @@
 import test_tabs { css, open_tab }
-import ../playing { finish }
+import ../playing { finish, step_to }
 
 with test_tabs
 
@@ -20,6 +20,26 @@ test "a delay is traced to a breakdown and a drive, and the minutes add up" {
   ]
   expect tab.texts(css(".waits .cost")) == ["0 min", "0 min", "2 min"]
   expect tab.texts(css(".total .cost")) == ["2 min"]
+}
+
+test "a wait that has begun says how much of it has passed" {
+  tab = open_tab("/")
+  tab.click("Send without asking")
+  tab.click("Trace KV 204")
+  for (time, line) in [
+    ("06:17", "06:17 · Fueling will wait 12 min, 12 of it spare"),
+    ("06:18", "06:17 · Fueling has waited 1 of 12 min, 12 of it spare"),
+    ("06:22", "06:17 · Fueling has waited 5 of 12 min, 12 of it spare"),
+    ("06:28", "06:17 · Fueling has waited 11 of 12 min, 12 of it spare"),
+    ("06:29", "06:17 · Fueling waited 12 min, 12 of it spare"),
+  ] {
+    step_to(tab, time)
+    expect tab.texts(css(".waits small"))[1] == line
+  }
+
+  step_to(tab, "06:31")
+  expect tab.texts(css(".waits li:last-child :is(small, .cost)"))
+    == ["06:30 · Pushback has waited 1 of 2 min", "2 min"]
 }
 
 // The chart covers the 38 minutes from 06:00.
