@@ -1,5 +1,7 @@
 import test_tabs { css, open_tab }
-import ../playing { finish, step_to }
+import ../playing { finish, open_shift, step_to }
+import ../rules/helpers { Step, worked }
+import ../rules/scenario { ScenarioId }
 
 with test_tabs
 
@@ -40,6 +42,37 @@ test "a wait that has begun says how much of it has passed" {
   step_to(tab, "06:31")
   expect tab.texts(css(".waits li:last-child :is(small, .cost)"))
     == ["06:30 · Pushback has waited 1 of 2 min", "2 min"]
+}
+
+// Reads a wait's line as the coordinator would: the minutes that have passed, and those to come.
+fn understood(line: Str) -> (Int?, Int?) {
+  match line.words().list()[3..] {
+    ["will", "wait", all, ..] => (0, all.to_int())
+    ["waited", all, ..] => (all.to_int(), 0)
+    ["has", "waited", some_of, "of", all, ..] => {
+      (some(passed), some(length)) = (some_of.to_int(), all.to_int()) else return (none, none)
+      expect 0 < passed < length
+      (passed, length - passed)
+    }
+    else => (none, none)
+  }
+}
+
+test "at any point in any shift, each wait tells the minutes that have passed from those to come" (
+  id: ScenarioId,
+  steps: List<Step>,
+  stand: Stand,
+) {
+  set_time_limit(5m)
+  expected = worked(id, steps)
+  tab = open_shift(id, expected)
+  tab.click("Trace {expected.ramp.turn(stand).flight.code}")
+  waits = trace.trace(expected.timeline(), stand).links.filter(link => link.cause is not none)
+  lines = tab.texts(css(".waits small"))
+  for at, link in waits {
+    passed = expected.past.count(ramp => link.from <= ramp.now < link.to)
+    expect understood(lines[at]) == (some(passed), some(link.length() - passed))
+  }
 }
 
 // The chart covers the 38 minutes from 06:00.
