@@ -25,6 +25,17 @@ pub fn lateness(delay: Int) -> Text {
 
 pub fn outlook(delay: Int) -> Text { "Est. {lateness(delay).lower_ascii()}" }
 
+// `since` is the minutes since the wait began, which is negative until it does.
+pub fn wait(length: Int, since: Int) -> Text {
+  if since <= 0 {
+    "will wait {length} min"
+  } else if since < length {
+    "has waited {since} of {length} min"
+  } else {
+    "waited {length} min"
+  }
+}
+
 // These two are the ends of class names in style.css.
 pub table tone(spare: Int) -> Literal {
   ..=-1 => "late"

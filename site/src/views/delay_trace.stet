@@ -8,6 +8,7 @@ import ../rules/shift { retry_minute }
 import ../rules/trace { Link, Trace }
 import ../rules/vehicle { Stand }
 import ../session
+import ../words
 import ./chart { Chart, Key }
 
 pub view DelayTrace(stand: Stand) {
@@ -78,8 +79,7 @@ view Wait(link: Link, cause: Cause) {
       <b>{explain.reason(cause, console.timeline[link.from..link.to])}</b>
       <small>
         "{console.time(link.from)} · {link.task.label} "
-        if link.to <= console.ramp.now { "waited" } else { "will wait" }
-        " {link.length()} min"
+        {words.wait(link.length(), console.ramp.now - link.from)}
         if @covered > 0 { ", {@covered} of it spare" }
       </small>
     </div>
