@@ -30,6 +30,24 @@ test "a breakdown is announced as it happens" {
   expect tab.has_text(css(".toast"), "Fueler 1 is broken for 12 min.")
 }
 
+test "a warning replaces those of earlier minutes, and the radio keeps them all" {
+  tab = open_tab("/")
+  tab.click("Change shift")
+  expect tab.texts(css(".to-beat")) == ["22 min to beat", "61 min to beat", "75 min to beat"]
+  for control in ["Start Evening storm", "Send without asking", "10×", "Play"] {
+    tab.click(control)
+  }
+
+  wait(150ms * 11 + 50ms)
+  expect tab.texts(css(".clock")) == ["18:41"]
+  expect tab.texts(css(".toast span")) == ["Fueler 2 is broken for 16 min."]
+  expect tab.texts(css(".radio .trouble")) == [
+    "18:41 Fueler 2 is broken for 16 min.",
+    "18:38 MR 055 will arrive 9 min late.",
+    "18:33 TN 740 will arrive 12 min late.",
+  ]
+}
+
 test "the coordinator is told when the relief takes over" {
   tab = open_tab("/")
   tab.store(:local, "ramp-progress", `{"id": "morning", "orders": [], "minute": 179}`)
