@@ -1,4 +1,7 @@
 import test_tabs { css, open_tab, wait }
+import ../playing { open_shift }
+import ../rules/scenario { ScenarioId, scenario }
+import ../rules/shift { Shift }
 
 with test_tabs
 
@@ -46,6 +49,22 @@ test "a warning replaces those of earlier minutes, and the radio keeps them all"
     "18:38 MR 055 will arrive 9 min late.",
     "18:33 TN 740 will arrive 12 min late.",
   ]
+}
+
+// Shift 6 has a surprise at minute 18, and two at minute 19. No time passes between these steps, so
+// no warning runs out.
+test "at every minute, the warnings are all those of the last minute that brought any" {
+  set_time_limit(120s)
+  id = each(ScenarioId.morning, :midday, :evening, :numbered(6))
+  start = scenario(id)
+  tab = open_shift(id, Shift(start))
+  for minute in 1..=start.surprises[start.surprises.size - 1].at {
+    tab.press("n")
+    trouble = tab.texts(css(".radio .trouble"))
+    expect trouble.size == start.surprises.count(surprise => surprise.at <= minute)
+    latest = trouble.filter(line => line[..5] == trouble[0][..5]).map(line => "{line[6..]}")
+    expect tab.texts(css(".toast span")) == latest
+  }
 }
 
 test "the coordinator is told when the relief takes over" {
