@@ -22,6 +22,7 @@ The brief doesn't settle these. Each says what's built today, and what could be 
 - **Send** the recommended vehicles and press **Play**. The clock waits whenever there's a new recommendation, unless you turn on *Send without asking*.
 - **Pick a vehicle,** on the map or in the list, to redirect it or send it ahead. Each stand shows what that would save or cost. You can also break it, to see what happens.
 - **Choose a flight** to see the waits behind its delay, and go back to try one again. A wait that's under way says how much of it has passed, as in "has waited 5 of 12 min".
+- **Watch for warnings** of breakdowns and late arrivals. When a minute brings any, they replace those from earlier minutes. The radio keeps them all.
 - **Beat the console,** which is the delay that comes of following every recommendation. There are three named shifts and 9,999 numbered ones.
 
 Press `?` for help and the keys. A key that's held acts once, except the one that goes on a minute. The shift and your best results are kept in the browser. A tab that you've worked in keeps its own shift through a reload, and a new tab opens the one that changed last.

@@ -49,6 +49,9 @@
   font-weight: 800;
 }
 
+/* A warning has no use for its blank button, or for the key that leads to it (console.stet). */
+.toast button:empty, .toast kbd { display: none; }
+
 @media (prefers-reduced-motion: reduce) {
   * { transition: none !important; animation: none !important; }
 }

@@ -29,9 +29,19 @@ pub fn time(minute: Int) -> Text { words.time_of_day(@shift.scenario.starts_at, 
 pub fn tick() {
   before = copy @shift.ramp
   @shift.tick()
-  for item in news.between(before, @shift.ramp) {
-    if item.is_trouble { toasts.show(item.text, kind: :warning, duration: 4s) }
-  }
+  warnings = news.between(before, @shift.ramp).filter(item => item.is_trouble)
+
+  // A minute's warnings replace the earlier ones, which the radio keeps.
+  if not warnings.is_empty() { warn.stop() }
+  for item in warnings { warn(item.text) }
+}
+
+// Only a toast that has a button can be taken down early, by stopping its caller. So a warning has
+// a blank one, which style.css hides.
+action warn(text: Text) {
+  overlap if running
+
+  _ = await toasts.show_with_button(text, "", kind: :warning, duration: 4s)
 }
 
 pub fn give(command: Command) { @shift.give(command) }

@@ -67,6 +67,26 @@ test "at every minute, the warnings are all those of the last minute that brough
   }
 }
 
+test "a warning outlasts a pause, and goes after four seconds" {
+  tab = open_tab("/")
+  for control in ["Send without asking", "10×", "Play"] { tab.click(control) }
+  wait(150ms * 17 + 50ms)
+  tab.click("Pause")
+  wait(3800ms)
+  expect tab.texts(css(".toast span")) == ["Fueler 1 is broken for 12 min."]
+  wait(300ms)
+  expect tab.count(css(".toast")) == 0
+}
+
+test "a warning shows just its words and a way to dismiss it" {
+  set_time_limit(120s)
+  tab = open_shift(:evening, Shift(scenario(:evening)))
+  for _ in 0..3 { tab.press("n") }
+  expect tab.bounding_boxes(css(".toast *")).size == 2
+  tab.click("Dismiss")
+  expect tab.count(css(".toast")) == 0
+}
+
 test "the coordinator is told when the relief takes over" {
   tab = open_tab("/")
   tab.store(:local, "ramp-progress", `{"id": "morning", "orders": [], "minute": 179}`)
