@@ -8,15 +8,6 @@ It's a web page with no server, written in Stet. Stet's pages are experimental, 
     stet prove          # proves the claims
     stet test           # runs the tests, some of them in Chromium
 
-## Questions for the owner
-
-The brief doesn't settle these. Each says what's built today, and what could be built in its place.
-
-1. **Should a late arrival be blamed for a delay?** It never is, on any shift. It's the first wait, the first waits use up the spare time, and no aircraft is later than that. In Evening storm, TN 740 comes 12 minutes late and leaves 10 late, and the arrival costs 0. The delay could be shared among the waits by their length, or put on the first ones.
-2. **Should spare time allow for a drive or a repair that's already known?** It doesn't, so a breakdown changes no figure until the minutes pass. In Morning wave at 06:17, KV 204 is estimated 2 minutes late for want of a fuel truck, but its fueling shows +12. Counting those waits would change the recommendations and the delays to beat.
-3. **Should a wait be blamed for more than avoiding it would save?** It can be, since one chain takes all the blame. TN 740's loading and fueling both end at 19:18, and the loaders get 9 minutes though the fuel was just as late. Likewise, one idle or broken vehicle is blamed by every task that's waiting for its kind. The trace could show the second chain too.
-4. **Should a shift be harder to lose?** Undo has no redo, *Work it again* drops the finished shift without asking, and only the shift that changed last outlasts its tab. The page could keep one for each timetable.
-
 ## Using it
 
 - **Send** the recommended vehicles and press **Play**. The clock waits whenever there's a new recommendation, unless you turn on *Send without asking*.
@@ -25,7 +16,9 @@ The brief doesn't settle these. Each says what's built today, and what could be 
 - **Watch for warnings** of breakdowns and late arrivals. When a minute brings any, they replace those from earlier minutes. The radio keeps them all.
 - **Beat the console,** which is the delay that comes of following every recommendation. There are three named shifts and 9,999 numbered ones.
 
-Press `?` for help and the keys. A key that's held acts once, except the one that goes on a minute. The shift and your best results are kept in the browser. A tab that you've worked in keeps its own shift through a reload, and a new tab opens the one that changed last.
+Press `?` for help and the keys. A key that's held acts once, except the one that goes on a minute. The shift and your best results are kept in the browser. A tab that you've worked in keeps its own shift through a reload, and a new tab opens the one that changed last. A reload comes back paused, at 1×, and asking before it sends.
+
+Undo has no redo, *Work it again* drops the finished shift without asking, and only the shift that changed last outlasts its tab.
 
 ## Where the brief left a choice
 
@@ -33,11 +26,12 @@ Press `?` for help and the keys. A key that's held acts once, except the one tha
 - Loading follows unloading, and the pushback follows everything. Cleaners and caterers have their own vans and share one door. The cleaners go first, unless they're late.
 - A flight leaves when its pushback ends. It may leave early, which doesn't make up for another's delay.
 - A task that loses its vehicle keeps the work that was done.
-- **Spare time** supposes that no task waits for a vehicle from now on. The **estimate** on a card plays the shift out by the recommendations, so it includes those waits. Neither knows of surprises that are still to come.
+- **Spare time** leaves out drives, repairs and waits for vehicles, even those that are already known, so a breakdown changes no spare time until the minutes pass. The **estimate** on a card plays the shift out by the recommendations, so it allows for them, and so does the mark on the deciding task. None of these knows of surprises that are still to come.
 - If two tasks have the same spare time, the lower stand is served first. The more urgent task gets the nearer vehicle.
-- A delay is traced back from the departure, through whichever task each one waited for longest. The first waits on that chain use up the timetable's spare time, and the later ones are blamed. So a late arrival can be listed as costing nothing, while a later wait pays for it. If two tasks finished together, only one is followed.
+- A delay is traced back from the departure, through whichever task each one waited for longest. The first waits on that chain use up the timetable's spare time, and the later ones are blamed. So a late arrival may cost nothing, while a later wait pays for it. Blaming it first would hide waits that the coordinator can do something about.
+- One chain takes all the blame, so a wait may be blamed for more than avoiding it would save. If two tasks end together, only one is followed, and the mark goes with it.
 - The task that's marked as **deciding**, on a card and on the board, is the one that the flight's chain has in the coming minute, at work or waiting. Before the aircraft is due in, it's the chain's first. So it can have more spare time than another, and it moves as soon as an order or a surprise changes the chain. A flight that has left has no mark.
-- A wait with no vehicle on the way is blamed on an idle vehicle if there is one, then on a broken one, and otherwise on both being busy.
+- A wait with no vehicle on the way is blamed on an idle vehicle if there is one, then on a broken one, and otherwise on both being busy. Every task that's waiting for that kind blames the same vehicle.
 - After three hours, a relief finishes the shift by the recommendations.
 
 ## The rules, and what's proved

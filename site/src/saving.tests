@@ -16,6 +16,17 @@ test "a reload comes back to the same minute of the same shift" {
   expect tab.texts(css(".duty"))[5] == "Driving to AU 452, 3 min"
 }
 
+test "a reload comes back paused, at 1×, and asking before it sends" {
+  tab = open_tab("/")
+  for control in ["Send without asking", "10×", "Play"] { tab.click(control) }
+  wait(500ms)
+  tab.reload()
+  wait(5s)
+  expect tab.texts(css(".state, .clock")) == ["Paused", "06:03"]
+  expect tab.texts(css(".segmented [aria-pressed=true]")) == ["1×"]
+  expect not tab.is_checked("Send without asking")
+}
+
 test "saved text that makes no sense gives a fresh shift" {
   tab = open_tab("/")
   tab.store(:local, "ramp-progress", `{"id": "midday", "orders": [7], "minute": 5}`)
