@@ -116,6 +116,12 @@ test "before an aircraft is due in, the first task of its chain is marked" {
   expect tab.texts(css("#flight-4 li:nth-child(3) :is(b, .spare)")) == ["Cleaning", "−1"]
 }
 
+test "the help says how a task with more spare time can decide" {
+  tab = open_tab("/")
+  tab.click("How it works")
+  expect tab.has_text(css(".help"), "A task with more spare time than another can decide, when")
+}
+
 test "a row fills as its task is worked on" {
   tab = open_tab("/")
   for _ in 0..3 { tab.click("+1 min") }

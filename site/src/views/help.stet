@@ -31,7 +31,8 @@ pub view Help() {
         <p>
           "The outlined task is the one that the flight's trace has on its chain right now, working "
           "or waiting, or the chain's first if the aircraft isn't due yet. A task with more spare "
-          "time than another can decide, when it has longer to wait for a vehicle."
+          "time than another can decide, when it or the work that follows it has longer to wait for "
+          "a vehicle."
         </p>
         <h3>"Beating the console"</h3>
         <p>
