@@ -10,7 +10,8 @@ It's a web page with no server, written in Stet. Stet's pages are experimental, 
 
 ## Using it
 
-- **Send** the recommended vehicles and press **Play**. The clock waits whenever there's a new recommendation, unless you turn on *Send without asking*.
+- **Send** the recommended vehicles and press **Play**. Ready tasks get theirs first, and any that are left over are recommended to the tasks that are coming up. The clock waits whenever there's a new recommendation, unless you turn on *Send without asking*.
+- **Redirect** a vehicle when the console suggests it. It shows the saving, and every flight whose estimate would change. The clock always waits for a new suggestion, and only you can take one.
 - **Pick a vehicle,** on the map or in the list, to redirect it or send it ahead. Each stand shows what that would save or cost. You can also break it, to see what happens.
 - **Choose a flight** to see the waits behind its delay, and go back to try one again. A wait that's under way says how much of it has passed, as in "has waited 5 of 12 min".
 - **Watch for warnings** of breakdowns and late arrivals. When a minute brings any, they replace those from earlier minutes. The radio keeps them all.
@@ -19,6 +20,15 @@ It's a web page with no server, written in Stet. Stet's pages are experimental, 
 Press `?` for help and the keys. A key that's held acts once, except the one that goes on a minute. The shift and your best results are kept in the browser. A tab that you've worked in keeps its own shift through a reload, and a new tab opens the one that changed last. A reload comes back paused, at 1×, and asking before it sends.
 
 Undo has no redo, *Work it again* drops the finished shift without asking, and only the shift that changed last outlasts its tab.
+
+## Looking ahead
+
+- A task that isn't ready is **coming up** if it's known to be ready within 5 minutes. That's an unloading or a fueling whose aircraft arrives by then, or a pushback when every other unfinished task of its flight is at work and ends by then. A task counts as at work if following the recommendations would put it to work this minute.
+- Tasks that are coming up get the vehicles that the ready ones leave, by the same rule, and are listed after them. The estimates, the traces, the delay to beat and the relief follow these recommendations like any other.
+- A vehicle that was sent ahead keeps that job, whatever happens to the flight, and counts as busy in a trace.
+- For each kind of vehicle with none free, the console tries moving each one that has a job to each ready task of that kind that has no vehicle. It **suggests** the move that saves most, if that's 3 minutes or more. A tie goes to the vehicle that's higher in the equipment list, and then to the lower stand. A vehicle that's recommended is free until it's sent, so a suggestion for its kind only comes after that.
+- *Send all*, *Send without asking*, the estimates, the delay to beat and the relief never take a suggestion.
+- *Not now* puts off all that the panel shows. A recommendation to send ahead is asked about again when its task becomes ready. A suggestion stays put off for as long as that vehicle and that task go on being suggested, and you can still take it.
 
 ## Where the brief left a choice
 
