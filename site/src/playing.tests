@@ -18,6 +18,14 @@ pub fn step_to(tab: BrowserTab, time: Str) {
   expect tab.texts(css(".clock")) == [time]
 }
 
+// In Morning wave, this saves 4 of the console's 11 minutes.
+pub fn redirect_a_fueler_by_hand(tab: BrowserTab) {
+  tab.click("Send without asking")
+  step_to(tab, "06:17")
+  tab.click("Fueler 2")
+  tab.click("Send Fueler 2 to KV 562")
+}
+
 // Opens the page on a shift that has been worked this far.
 pub fn open_shift(id: ScenarioId, saved: Shift) -> BrowserTab {
   tab = open_blank_tab()

@@ -1,5 +1,5 @@
 import test_tabs { BrowserTab, css, open_tab, wait }
-import ./playing { finish }
+import ./playing { finish, redirect_a_fueler_by_hand }
 
 with test_tabs
 
@@ -36,16 +36,15 @@ test "saved text that makes no sense gives a fresh shift" {
 
 test "the best result is kept, and a worse one doesn't replace it" {
   tab = open_tab("/")
-  tab.click("Tug 1")
-  tab.click("Send Tug 1 to KV 204")
+  redirect_a_fueler_by_hand(tab)
   finish(tab)
   tab.click("Work it again")
   finish(tab)
-  expect tab.is_visible("1 of 6 flights left on time. Your best is 20 min.")
+  expect tab.is_visible("3 of 6 flights left on time. Your best is 7 min.")
   tab.reload()
   tab.click("Another shift")
   expect tab.texts(css(".to-beat"))
-    == ["22 min to beat · your best 20", "61 min to beat", "75 min to beat"]
+    == ["11 min to beat · your best 7", "55 min to beat", "63 min to beat"]
 }
 
 test "two tabs each keep to their own shift" {
@@ -133,5 +132,5 @@ test "two tabs that finish together both keep their results" {
   wait(20s)
   first.click("Another shift")
   expect first.texts(css(".to-beat"))
-    == ["22 min to beat · your best 22", "61 min to beat · your best 61", "75 min to beat"]
+    == ["11 min to beat · your best 11", "55 min to beat · your best 55", "63 min to beat"]
 }

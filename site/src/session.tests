@@ -1,4 +1,5 @@
 import test_tabs { css, open_tab, wait }
+import ./playing { finish }
 
 with test_tabs
 
@@ -15,23 +16,19 @@ test "undo takes back the last move, goes back to its minute and stops the clock
   expect tab.texts(css(".moves b")) == ["Fueling AU 317"]
 }
 
-test "a wait can be tried again, and sending the tug ahead then saves what the console said" {
+test "a wait can be tried again, and redirecting a fueler then saves what the console said" {
   tab = open_tab("/")
-  tab.click("Send without asking")
-  tab.click("10×")
-  tab.click("Play")
-  wait(150ms * 40)
-  tab.click("Trace KV 204")
-  tab.click("Try again from 06:25")
+  finish(tab)
+  tab.click("Trace KV 562")
+  tab.click("Try again from 06:21")
   tab.click("Go back")
-  expect tab.texts(css(".clock")) == ["06:25"]
-  tab.click("Tug 1")
-  expect tab.texts(css(".effect"))[0] == "saves 2 min"
-  tab.click("Send Tug 1 to KV 204")
-  tab.click("Play")
-  wait(20s)
+  expect tab.texts(css(".clock")) == ["06:21"]
+  tab.click("Fueler 2")
+  expect tab.texts(css("#effect-3")) == ["saves 4 min"]
+  tab.click("Send Fueler 2 to KV 562")
+  finish(tab)
   expect tab.texts(css(".outlook"))
-    == ["On time", "4 min late", "On time", "7 min late", "1 min late", "8 min late"]
+    == ["On time", "3 min late", "On time", "On time", "On time", "4 min late"]
 }
 
 test "declining to go back changes nothing" {

@@ -1,5 +1,5 @@
 import ./forecast { play_out }
-import ./helpers { flight, ramp_with }
+import ./helpers { flight, ramp_with, without_sending_ahead }
 import ./turn { Flight }
 
 // Stand 0 has 8 minutes for 9 of work, and its aircraft is 4 late. Stand 5 has cleaners who are 7
@@ -24,7 +24,7 @@ test "idle vehicles and drives are told apart, and no delay has no causes" {
     ramp = ramp.after_minute()
   }
 
-  expect shares(past + play_out(ramp)).map(share => (share.blame, share.minutes))
+  expect shares(past + without_sending_ahead(ramp)).map(share => (share.blame, share.minutes))
     == [(:not_sent, 3), (:driving, 2)]
   expect shares(play_out(ramp_with([]))) == []
 }

@@ -33,22 +33,31 @@ test "at any point in a calm shift, a move saves or costs just what was said" (
     == delay_by_the_advice(moved) - delay_by_the_advice(unmoved)
 }
 
-// The flight at stand 2 needs 9 minutes and has 9. Its loader takes 2 to come, and so does its tug.
-test "sending a tug ahead saves its drive, and sending the loader away costs more" {
+// The flight at stand 2 needs 9 minutes and has 9. Its loader takes 2 to come, and its tug goes
+// ahead.
+test "sending a vehicle that will be recommended in time saves nothing, and sending it away costs" {
   ramp = ramp_with([flight(100, 200), flight(100, 200), flight(0, 9)])
-  expect expected_delay(ramp) == 4
-  expect effect_of(ramp, :tug_1, 2) == -2
+  expect expected_delay(ramp) == 2
+  expect effect_of(ramp, :tug_1, 2) == 0
   expect effect_of(ramp, :loader_1, 2) == 0
   expect effect_of(ramp, :loader_1, 0) == 1
 }
 
-// Works a shift as the console would, but first makes any move that the forecast says is a saving.
+// The pushback is only coming up once the 4 minutes of loading begin, and the tug is 5 away.
+test "sending a tug sooner than the console would saves the rest of its drive" {
+  var ramp = ramp_with([flight(0, 9)])
+  ramp.break_down(:tug_1, 60)
+  expect expected_delay(ramp) == 1 and effect_of(ramp, :tug_2, 0) == -1
+}
+
+// Works a shift as the console would, but first makes any move that the forecast says is a saving
+// of 3 minutes or more. A smaller one may be lost to the next surprise.
 fn worked_with_foresight(id: ScenarioId) -> Shift {
   var shift = Shift(scenario(id))
   while not shift.ramp.is_over() {
     for unit in Unit.all {
       best = stands.min_by(stand => effect_of(shift.ramp, unit, stand)) else continue
-      if effect_of(shift.ramp, unit, best) < 0 { shift.give(:send(unit, best)) }
+      if effect_of(shift.ramp, unit, best) <= -3 { shift.give(:send(unit, best)) }
     }
 
     shift.follow_advice()

@@ -1,4 +1,5 @@
 // Small ramps for the rules' tests, whose answers can be worked out by hand.
+import ./advice { recommend }
 import ./ramp { Ramp }
 import ./scenario { Scenario, ScenarioId, scenario }
 import ./shift { Command, Shift }
@@ -20,6 +21,21 @@ pub fn pass(edit ramp: Ramp, minutes: Int) {
   for _ in 0..minutes { ramp = ramp.after_minute() }
 }
 
+// The ramp at each minute to the end, for a coordinator who sends no vehicle ahead.
+pub fn without_sending_ahead(take start: Ramp) -> List<Ramp> {
+  var ramp = start, minutes = List<Ramp>()
+  while not ramp.is_over() {
+    for move in recommend(ramp).filter(it => it.stage == :ready) {
+      ramp.send(move.unit, move.job.stand)
+    }
+
+    minutes.push(ramp)
+    ramp = ramp.after_minute()
+  }
+
+  minutes + [ramp]
+}
+
 // What a coordinator might do next, wisely or not.
 pub type Step = give(Command) | follow_advice | pass(Pause)
 pub type Pause = Int where 1 <= it <= 15
@@ -34,6 +50,17 @@ pub fn worked_from(start: Scenario, steps: [Step]) -> Shift {
       :follow_advice => shift.follow_advice()
       :pass(minutes) => for _ in 0..minutes { shift.tick() }
     }
+  }
+
+  shift
+}
+
+// The shift as this minute begins, when every earlier recommendation has been followed.
+pub fn followed_to(id: ScenarioId, minute: Int) -> Shift {
+  var shift = Shift(scenario(id))
+  for _ in 0..minute {
+    shift.follow_advice()
+    shift.tick()
   }
 
   shift

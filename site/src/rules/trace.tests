@@ -1,5 +1,5 @@
 import ./forecast { play_out }
-import ./helpers { Step, flight, ramp_with, worked, worked_from }
+import ./helpers { Step, flight, ramp_with, without_sending_ahead, worked, worked_from }
 import ./scenario { Scenario, ScenarioId, Surprise }
 import ./turn { Flight }
 import ./vehicle { Unit, stands }
@@ -13,7 +13,7 @@ fn wait(task: Task, cause: Cause, from: Int, to: Int, cost: Int) -> Link {
 test "the first waits use up the spare time, and the rest are the delay" {
   var ramp = ramp_with([flight(100, 200), flight(100, 200), flight(1, 14)])
   ramp.postpone(2, 3)
-  found = trace(play_out(ramp), 2)
+  found = trace(without_sending_ahead(ramp), 2)
   expect found.delay == 3
   expect found.links == [
     wait(:unload, :late_arrival, 1, 4, 0),

@@ -34,5 +34,5 @@ test "an empty stand says when its aircraft really left" {
   tab = open_tab("/")
   finish(tab)
   expect tab.texts(css(".away-note"))
-    == ["06:37", "06:58", "06:43", "06:47", "07:11", "07:16"].map(time => "left at {time}")
+    == ["06:35", "06:57", "06:42", "06:44", "07:10", "07:12"].map(time => "left at {time}")
 }

@@ -1,5 +1,5 @@
 import test_tabs { css, open_tab, wait }
-import ../playing { finish }
+import ../playing { finish, redirect_a_fueler_by_hand }
 
 with test_tabs
 
@@ -13,11 +13,11 @@ test "the debrief's causes add up to the delay, and so do each flight's" {
   tab.click("Start Evening storm")
   finish(tab)
   expect tab.texts(css(".debrief h2, .debrief p"))[..3]
-    == ["You matched the console", "75 min of delay", "1 of 6 flights left on time."]
-  expect numbers(tab.texts(css(".shares b"))).sum() == 75
+    == ["You matched the console", "63 min of delay", "1 of 6 flights left on time."]
+  expect numbers(tab.texts(css(".shares b"))).sum() == 63
 
   flights = [
-    ("TN 740", 10), ("KV 918", 0), ("MR 055", 18), ("AU 821", 11), ("KV 476", 15), ("TN 392", 21),
+    ("TN 740", 9), ("KV 918", 0), ("MR 055", 18), ("AU 821", 12), ("KV 476", 14), ("TN 392", 10),
   ]
   for (code, delay) in flights {
     tab.click("Trace {code}")
@@ -26,12 +26,11 @@ test "the debrief's causes add up to the delay, and so do each flight's" {
   }
 }
 
-test "one tug sent ahead beats the console, and the shift can be worked again" {
+test "one redirect beats the console, and the shift can be worked again" {
   tab = open_tab("/")
-  tab.click("Tug 1")
-  tab.click("Send Tug 1 to KV 204")
+  redirect_a_fueler_by_hand(tab)
   finish(tab)
-  expect tab.texts(css(".debrief h2")) == ["You beat the console by 2 min"]
+  expect tab.texts(css(".debrief h2")) == ["You beat the console by 4 min"]
   expect tab.is_disabled("Tug 1") and tab.is_disabled("+1 min")
   tab.click("Work it again")
   wait(5s)
@@ -42,7 +41,7 @@ test "each cause's bar is drawn to scale" {
   tab = open_tab("/")
   finish(tab)
   minutes = numbers(tab.texts(css(".shares b")))
-  expect minutes.sum() == 22 and minutes[0] > minutes[1]
+  expect minutes.sum() == 11 and minutes[0] > minutes[1]
   style = tab.attribute(css(".shares li:nth-child(2) .share"), "style") else ""
   expect style.contains("width: {100 * minutes[1] / minutes[0]}%")
 }

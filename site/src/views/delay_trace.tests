@@ -1,27 +1,34 @@
-import test_tabs { css, open_tab }
+import test_tabs { BrowserTab, css, open_tab }
 import ../playing { finish, open_shift, step_to }
-import ../rules/helpers { Step, worked }
+import ../rules/helpers { Step, followed_to, worked }
 import ../rules/scenario { ScenarioId }
 
 with test_tabs
 
+// Morning wave at 06:17, when Tug 1 wasn't sent ahead to KV 204 the minute before.
+fn open_without_the_tug() -> BrowserTab {
+  tab = open_shift(:morning, followed_to(:morning, 16))
+  tab.click("+1 min")
+  tab
+}
+
 // KV 204 has 35 minutes for 17 of fueling and 5 of pushback, so 13 are spare. Fueler 1 came after a
 // minute, and broke down at 06:17 for 12, with one minute's fueling left. The tug was 2 stands
-// away.
+// away when that minute began.
 test "a delay is traced to a breakdown and a drive, and the minutes add up" {
-  tab = open_tab("/")
+  tab = open_without_the_tug()
   finish(tab)
   tab.click("Trace KV 204")
-  expect tab.texts(css(".trace h3")) == ["KV 204 to Oslo left at 06:37"]
+  expect tab.texts(css(".trace h3")) == ["KV 204 to Oslo left at 06:36"]
   expect tab.texts(css(".waits b"))
     == ["Fueler 1 driving over", "Fueler 1 broken down", "Tug 1 driving over"]
   expect tab.texts(css(".waits small")) == [
     "06:00 · Fueling waited 1 min, 1 of it spare",
     "06:17 · Fueling waited 12 min, 12 of it spare",
-    "06:30 · Pushback waited 2 min",
+    "06:30 · Pushback waited 1 min",
   ]
-  expect tab.texts(css(".waits .cost")) == ["0 min", "0 min", "2 min"]
-  expect tab.texts(css(".total .cost")) == ["2 min"]
+  expect tab.texts(css(".waits .cost")) == ["0 min", "0 min", "1 min"]
+  expect tab.texts(css(".total .cost")) == ["1 min"]
 }
 
 test "a wait that has begun says how much of it has passed" {
@@ -40,8 +47,9 @@ test "a wait that has begun says how much of it has passed" {
   }
 
   step_to(tab, "06:31")
+  tab.click("Trace TN 881")
   expect tab.texts(css(".waits li:last-child :is(small, .cost)"))
-    == ["06:30 · Pushback has waited 1 of 2 min", "2 min"]
+    == ["06:30 · Unloading has waited 1 of 2 min", "2 min"]
 }
 
 // Reads a wait's line as the coordinator would: the minutes that have passed, and those to come.
@@ -75,14 +83,14 @@ test "at any point in any shift, each wait tells the minutes that have passed fr
   }
 }
 
-// The chart covers the 38 minutes from 06:00.
+// The chart covers the 37 minutes from 06:00.
 test "the chart draws each wait where it happened" {
   set_time_limit(120s)
-  tab = open_tab("/")
+  tab = open_without_the_tug()
   finish(tab)
   tab.click("Trace KV 204")
   expect tab.attribute(css(".lane .look-costly"), "data-tip")
-    == "06:30–06:32: Tug 1 driving over, 2 min"
+    == "06:30–06:31: Tug 1 driving over, 1 min"
   expect tab.attribute(css("[data-row=Catering] .bar"), "data-tip")
     == "06:12–06:20: Catering, 8 min"
   expect tab.count(css("[data-row=Fueling] .look-work")) == 2
@@ -90,16 +98,16 @@ test "the chart draws each wait where it happened" {
   plot = tab.bounding_box(css(".plot"))
   costly = tab.bounding_box(css(".lane .look-costly"))
   due = tab.bounding_box(css(".due-line"))
-  minute = plot.width / 38.0
+  minute = plot.width / 37.0
   expect [costly.x - plot.x, costly.width, due.x - plot.x].map(x => (x / minute).round())
-    == [30.0, 2.0, 35.0]
+    == [30.0, 1.0, 35.0]
 }
 
 test "the latest flight is traced at first, with the flights that have its vehicles" {
   tab = open_tab("/")
-  expect tab.texts(css(".trace h3")) == ["TN 925 to Naples should leave at 07:16"]
+  expect tab.texts(css(".trace h3")) == ["TN 925 to Naples should leave at 07:12"]
   expect tab.texts(css(".waits b"))[0].starts_with("Both belt loaders busy with AU 317, KV 562")
-  expect tab.texts(css(".total")) == ["Expected delay 8 min"]
+  expect tab.texts(css(".total")) == ["Expected delay 4 min"]
 }
 
 test "a vehicle that's left idle is blamed" {

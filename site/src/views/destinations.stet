@@ -2,7 +2,6 @@
 import icons { Icon }
 import ../console
 import ../picking { Option }
-import ../rules/advice { Move }
 import ../rules/shift { fault_minutes }
 import ../rules/vehicle { Unit }
 import ../words
@@ -77,7 +76,8 @@ view Destination(unit: Unit, option: Option) {
           " · replaces {other.tag}"
         } else if not console.ramp.turn(@job.stand).is_ready(@job.task, console.ramp.now) {
           " · not ready yet"
-        } else if console.recommendations.has(Move { unit, job: @job }) {
+        }
+        if console.recommendations.any(move => move.unit == unit and move.job == @job) {
           " · recommended"
         }
       </small>

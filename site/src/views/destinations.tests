@@ -1,4 +1,6 @@
 import test_tabs { css, open_tab, wait }
+import ../playing { open_shift }
+import ../rules/helpers { followed_to }
 
 with test_tabs
 
@@ -74,5 +76,13 @@ test "the recommended choice is marked, and leaves the forecast as it is" {
   tab = open_tab("/")
   tab.click("Loader 1")
   expect tab.texts(css(".options small"))[0] == "+10 spare · 1 min drive · recommended"
+  expect tab.texts(css(".effect"))[0] == "no change"
+}
+
+test "so is a choice that's recommended ahead" {
+  tab = open_shift(:morning, followed_to(:morning, 16))
+  tab.click("Tug 1")
+  expect tab.texts(css(".options small"))[0]
+    == "+9 spare · 2 min drive · not ready yet · recommended"
   expect tab.texts(css(".effect"))[0] == "no change"
 }

@@ -1,5 +1,6 @@
 import test_tabs { BrowserTab, css, open_tab }
-import ../playing { step_to }
+import ../playing { open_shift, step_to }
+import ../rules/helpers { followed_to }
 
 with test_tabs
 
@@ -62,8 +63,8 @@ test "a breakdown moves the mark at once, even to a task with more spare time" {
   step_to(tab, "06:16")
   expect verdict(tab, 1) == ["Est. on time", "Loading", "+9"]
   step_to(tab, "06:17")
-  expect verdict(tab, 1) == ["Est. 2 min late", "Fueling", "+12"]
-  expect verdict(tab, 4) == ["Est. 7 min late", "Fueling", "+6"]
+  expect verdict(tab, 1) == ["Est. on time", "Fueling", "+12"]
+  expect verdict(tab, 4) == ["Est. 4 min late", "Fueling", "+6"]
   expect tab.texts(css("#flight-4 li:first-child :is(b, .spare)")) == ["Unloading", "+5"]
   expect decided_by(tab, "KV 204") == "Fueling" and decided_by(tab, "KV 562") == "Fueling"
 }
@@ -76,35 +77,40 @@ test "a redirect moves the marks of both flights before the clock goes on" {
   tab.click("Send Fueler 2 to KV 204")
   expect tab.texts(css(".clock")) == ["06:17"]
   expect verdict(tab, 1) == ["Est. on time", "Loading", "+9"]
-  expect verdict(tab, 3) == ["Est. 1 min late", "Fueling", "+14"]
+  expect verdict(tab, 3) == ["Est. on time", "Fueling", "+14"]
   expect tab.texts(css("#flight-3 li:nth-child(2) :is(b, .spare)")) == ["Loading", "+10"]
 }
 
 test "the pushback is marked while it waits and works, and nothing is once the flight has left" {
-  tab = open_tab("/")
+  // The tug isn't sent at 06:16, so the pushback waits a minute for it at 06:30.
+  tab = open_shift(:morning, followed_to(:morning, 16))
+  tab.click("+1 min")
   tab.click("Send without asking")
-  for time in ["06:30", "06:36"] {
+  for time in ["06:30", "06:35"] {
     step_to(tab, time)
     expect tab.texts(css("#flight-1 .deciding b")) == ["Pushback"]
   }
 
-  step_to(tab, "06:37")
-  expect verdict(tab, 1) == ["2 min late"] and decided_by(tab, "KV 204") == "Has left"
+  step_to(tab, "06:36")
+  expect verdict(tab, 1) == ["1 min late"] and decided_by(tab, "KV 204") == "Has left"
 }
 
-// At 19:01, TN 740's loading and its fueling are both expected to end at 19:18.
-test "the mark follows the trace on a flight that's already late, and when two tasks end together" {
+test "the mark follows the trace on a flight that's already late" {
   tab = open_tab("/")
   tab.click("Change shift")
   tab.click("Start Evening storm")
   tab.click("Send without asking")
   step_to(tab, "18:40")
-  expect verdict(tab, 5) == ["Est. 3 min late", "Loading", "−2"]
+  expect verdict(tab, 5) == ["Est. 2 min late", "Loading", "−2"]
   step_to(tab, "18:41")
-  expect verdict(tab, 5) == ["Est. 15 min late", "Fueling", "+2"]
-  step_to(tab, "19:01")
-  expect verdict(tab, 1)[1..] == ["Loading", "−3"]
-  expect tab.texts(css("#flight-1 li:nth-child(5) :is(b, .spare)")) == ["Fueling", "−9"]
+  expect verdict(tab, 5) == ["Est. 14 min late", "Fueling", "+2"]
+}
+
+// At 18:45 in Shift 219, TN 715's loading and its fueling are both expected to end at 19:11.
+test "the mark follows the trace when two tasks end together" {
+  tab = open_shift(:numbered(219), followed_to(:numbered(219), 45))
+  expect verdict(tab, 6) == ["Est. 11 min late", "Loading", "+4"]
+  expect tab.texts(css("#flight-6 li:nth-child(5) :is(b, .spare)")) == ["Fueling", "−2"]
 }
 
 // TN 106 is due in at 12:35, and its chain begins with a wait for a loader.
@@ -112,7 +118,7 @@ test "before an aircraft is due in, the first task of its chain is marked" {
   tab = open_tab("/")
   tab.click("Change shift")
   tab.click("Start Midday crush")
-  expect verdict(tab, 4) == ["Est. 10 min late", "Unloading", "+21"]
+  expect verdict(tab, 4) == ["Est. 9 min late", "Unloading", "+21"]
   expect tab.texts(css("#flight-4 li:nth-child(3) :is(b, .spare)")) == ["Cleaning", "−1"]
 }
 

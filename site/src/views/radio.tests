@@ -13,7 +13,7 @@ test "the radio tells of everything that has happened, with the newest first" {
   wait(150ms * 38 + 50ms)
   expect tab.texts(css(".radio li")) == [
     "06:37 MR 140 has arrived.",
-    "06:37 KV 204 left 2 min late.",
+    "06:35 KV 204 left on time.",
     "06:29 Fueler 1 is repaired.",
     "06:26 TN 925 has arrived.",
     "06:22 MR 140 will arrive 5 min late.",
@@ -36,7 +36,7 @@ test "a breakdown is announced as it happens" {
 test "a warning replaces those of earlier minutes, and the radio keeps them all" {
   tab = open_tab("/")
   tab.click("Change shift")
-  expect tab.texts(css(".to-beat")) == ["22 min to beat", "61 min to beat", "75 min to beat"]
+  expect tab.texts(css(".to-beat")) == ["11 min to beat", "55 min to beat", "63 min to beat"]
   for control in ["Start Evening storm", "Send without asking", "10×", "Play"] {
     tab.click(control)
   }

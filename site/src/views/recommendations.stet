@@ -3,6 +3,7 @@ import icons { Icon }
 import ../clock
 import ../console
 import ../rules/advice { Move }
+import ../rules/coming { ready_in }
 import ../session
 import ../words
 
@@ -16,7 +17,7 @@ pub view Recommendations() {
     <header>
       <h2>"Recommended moves"</h2>
       if session.is_under_way {
-        <p>"Each free vehicle goes to the ready task with the least spare time."</p>
+        <p>"Ready tasks come first, then those coming up, each by least spare time."</p>
       } else {
         <p>
           "Get six aircraft away with as little delay as you can. Send these vehicles, and press Play."
@@ -47,7 +48,8 @@ pub view Recommendations() {
 }
 
 view Recommendation(move: Move) {
-  live code = console.ramp.turn(move.job.stand).flight.code
+  live turn = console.ramp.turn(move.job.stand)
+  live code = @turn.flight.code
   live spare = move.job.spare(console.ramp)
   live drive = console.ramp.vehicle(move.unit).drive_time(move.job.stand)
 
@@ -58,6 +60,9 @@ view Recommendation(move: Move) {
       <small>
         <span class="tone-{words.tone(@spare)}">"{words.signed(@spare)} spare"</span>
         " · {words.drive(@drive)}"
+        if move.stage == :coming_up {
+          " · ready in {ready_in(@turn, console.ramp.now, move.job.task)} min"
+        }
       </small>
     </div>
     <button

@@ -1,4 +1,6 @@
-import test_tabs { css, open_tab, wait }
+import test_tabs { BrowserTab, css, open_tab, wait }
+import ../playing { open_shift }
+import ../rules/helpers { followed_to }
 
 with test_tabs
 
@@ -57,5 +59,52 @@ test "the console can work a whole shift by itself" {
   wait(20s)
   expect tab.is_visible("Shift over") and tab.is_disabled("Play")
   expect tab.texts(css(".outlook"))
-    == ["2 min late", "4 min late", "On time", "7 min late", "1 min late", "8 min late"]
+    == ["On time", "3 min late", "On time", "4 min late", "On time", "4 min late"]
+}
+
+fn moves(tab: BrowserTab) -> List<Text> { tab.texts(css(".moves :is(.unit-tag, b, small)")) }
+
+test "a tug is recommended ahead, until a breakdown stops the fueling" {
+  tab = open_shift(:morning, followed_to(:morning, 15))
+  expect tab.texts(css(".clock")) == ["06:15"] and moves(tab) == []
+  tab.click("+1 min")
+  expect moves(tab) == ["T1", "Pushback KV 204", "+9 spare · 2 min drive · ready in 5 min"]
+  tab.click("+1 min")
+  expect moves(tab) == [] and tab.texts(css("#flight-1 .outlook")) == ["Est. 1 min late"]
+}
+
+test "a tug that was sent ahead keeps its job through the breakdown" {
+  tab = open_shift(:morning, followed_to(:morning, 16))
+  tab.click("Send Tug 1 to KV 204")
+  tab.click("+1 min")
+  expect tab.texts(css("#duty-tug_1")) == ["Driving to KV 204, 1 min"]
+  expect tab.texts(css("#flight-1 .outlook")) == ["Est. on time"]
+}
+
+test "a freed loader goes ahead to the unloading with the least spare time" {
+  tab = open_shift(:evening, followed_to(:evening, 16))
+  expect tab.texts(css(":is(#flight-1, #flight-3, #flight-6) li:first-child .spare"))
+    == ["+1", "+2", "+17"]
+  expect moves(tab) == ["L2", "Unloading TN 740", "+1 spare · 4 min drive · ready in 2 min"]
+}
+
+test "a ready task is listed before one that's coming up with less spare time" {
+  tab = open_shift(:evening, followed_to(:evening, 27))
+  expect tab.texts(css(".clock")) == ["18:57"]
+  expect moves(tab)[..3] == ["F2", "Fueling TN 740", "−5 spare · 4 min drive"]
+  expect moves(tab)[3..] == ["T2", "Pushback KV 476", "−14 spare · 1 min drive · ready in 1 min"]
+}
+
+test "a move ahead that was put off is asked about again when its task is ready" {
+  tab = open_shift(:morning, followed_to(:morning, 61))
+  tab.click("Play")
+  wait(60s)
+  expect tab.texts(css(".state, .clock")) == ["Waiting for you", "07:02"]
+  expect moves(tab) == ["T2", "Pushback TN 925", "−4 spare · 4 min drive · ready in 5 min"]
+  expect tab.texts(css("#flight-6 .outlook")) == ["Est. 4 min late"]
+  tab.click("Not now")
+  wait(60s)
+  expect tab.texts(css(".state, .clock")) == ["Waiting for you", "07:07"]
+  expect moves(tab) == ["T2", "Pushback TN 925", "−4 spare · 4 min drive"]
+  expect tab.texts(css("#flight-6 .outlook")) == ["Est. 8 min late"]
 }

@@ -9,18 +9,18 @@ test "another shift starts from its own first minute, with the clock stopped" {
   wait(5s)
   tab.click("Change shift")
   expect tab.is_visible("This gives up the shift that you're on.")
-  expect tab.texts(css(".to-beat")) == ["22 min to beat", "61 min to beat", "75 min to beat"]
+  expect tab.texts(css(".to-beat")) == ["11 min to beat", "55 min to beat", "63 min to beat"]
   tab.click("Start Evening storm")
   wait(5s)
   expect tab.texts(css(".clock")) == ["18:30"] and tab.is_disabled("Undo")
-  expect tab.texts(css(".score dd"))[1] == "75 min"
+  expect tab.texts(css(".score dd"))[1] == "63 min"
 }
 
 test "the expected delay is the sum of the flights' own" {
   tab = open_tab("/")
   expect tab.texts(css(".outlook")).filter(text => text != "Est. on time")
-    == ["Est. 4 min late", "Est. 1 min late", "Est. 8 min late"]
-  expect tab.texts(css(".score dd")) == ["13 min", "22 min"]
+    == ["Est. 3 min late", "Est. 4 min late"]
+  expect tab.texts(css(".score dd")) == ["7 min", "11 min"]
 }
 
 test "a numbered shift needs a number that's in range" {
