@@ -33,7 +33,7 @@ pub spec fn is_waiting(ramp: Ramp, job: Job, equipment: Equipment, stage: Stage)
   }
 }
 
-fn waiting_at(ramp: Ramp, stand: Stand, equipment: Equipment, stage: Stage) -> Job? {
+pub fn waiting_at(ramp: Ramp, stand: Stand, equipment: Equipment, stage: Stage) -> Job? {
   claim every task: Task {
     (result == Job { stand, task }) == is_waiting(ramp, Job { stand, task }, equipment, stage)
   }
@@ -104,7 +104,7 @@ pub fn moves_for(ramp: Ramp, equipment: Equipment, stage: Stage) -> List<Move> {
     }
   }
 
-  free = Unit.all.filter(unit => unit.equipment == equipment and ramp.vehicle(unit).duty == :free)
+  free = ramp.free_units(equipment)
   jobs = queue(ramp, equipment, stage)
   units = nearest_for_each(ramp, free, jobs)
   moves = List.filled_by(units.size, at => Move { unit: units[at], job: jobs[at], stage })

@@ -41,19 +41,21 @@ pub fn play_out(take start: Ramp) -> List<Ramp> {
   minutes
 }
 
-pub fn expected_delay(take start: Ramp) -> Int {
-  var ramp = start
-  while not ramp.is_over() {
-    follow(edit ramp)
-    ramp = ramp.after_minute()
-  }
-
-  ramp.total_delay()
+// The ramp as it's expected to be when the last aircraft has left.
+pub fn outcome(ramp: Ramp) -> Ramp {
+  minutes = play_out(ramp)
+  minutes[minutes.size - 1]
 }
+
+pub fn outcome_of_sending(ramp: Ramp, unit: Unit, stand: Stand) -> Ramp {
+  var moved = ramp
+  moved.send(unit, stand)
+  outcome(moved)
+}
+
+pub fn expected_delay(ramp: Ramp) -> Int { outcome(ramp).total_delay() }
 
 // The minutes that a move would add to the shift's expected delay. It's negative for a saving.
 pub fn effect_of(ramp: Ramp, unit: Unit, stand: Stand) -> Int {
-  var moved = ramp
-  moved.send(unit, stand)
-  expected_delay(moved) - expected_delay(ramp)
+  outcome_of_sending(ramp, unit, stand).total_delay() - expected_delay(ramp)
 }

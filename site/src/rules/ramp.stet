@@ -75,6 +75,14 @@ pub fn Ramp.unit_for(self, stand: Stand, equipment: Equipment) -> Unit? {
   Unit.all.first_where(unit => unit.equipment == equipment and @is_sent(unit, stand))
 }
 
+pub fn Ramp.free_units(self, equipment: Equipment) -> List<Unit> {
+  claim every unit: Unit {
+    result.has(unit) == (unit.equipment == equipment and @vehicle(unit).duty == :free)
+  }
+
+  Unit.all.filter(unit => unit.equipment == equipment and @vehicle(unit).duty == :free)
+}
+
 // The vehicle that has been sent to do this task.
 pub fn Ramp.unit_on(self, stand: Stand, task: Task) -> Unit? {
   equipment = try task.equipment
