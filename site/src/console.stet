@@ -4,6 +4,7 @@ import ./news
 import ./rules/advice
 import ./rules/scenario { ScenarioId, scenario }
 import ./rules/shift { Command, Shift, on_autopilot }
+import ./rules/suggestion { suggest }
 import ./rules/trace
 import ./rules/vehicle { stands }
 import ./words
@@ -13,6 +14,7 @@ pub var shift = Shift(scenario(:morning))
 
 pub live ramp = @shift.ramp
 pub live recommendations = advice.recommend(@ramp)
+pub live suggestion = suggest(@ramp)
 pub live timeline = @shift.timeline()
 
 // The ramp as it's expected to be when the last aircraft has left.

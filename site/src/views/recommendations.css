@@ -1,4 +1,5 @@
-.desk { transition: border-color 200ms, box-shadow 200ms; }
+/* It grows if it has to, so that a suggestion never hides a recommendation. */
+.desk { height: auto; min-height: 392px; transition: border-color 200ms, box-shadow 200ms; }
 .desk.asking { border-color: var(--paint); box-shadow: 0 0 22px -8px var(--paint); }
 
 li { display: flex; align-items: center; gap: 10px; margin: 0; padding: 7px 2px; line-height: 1.3; }
@@ -9,6 +10,7 @@ li small { color: var(--muted-foreground); font-size: 12.5px; }
 li small span { color: var(--tone); font-weight: 600; }
 
 .answers { display: grid; grid-template-columns: 2fr 1fr; gap: 8px; }
+.answers button:last-child { grid-column: 2; }
 
 .quiet {
   display: grid;

@@ -1,4 +1,4 @@
-// The moves that the console recommends, to accept or put off.
+// The moves that the console recommends and the redirect that it suggests, to accept or put off.
 import icons { Icon }
 import ../clock
 import ../console
@@ -6,6 +6,7 @@ import ../rules/advice { Move }
 import ../rules/coming { ready_in }
 import ../session
 import ../words
+import ./suggested { SuggestedRedirect }
 
 pub view Recommendations() {
   <section
@@ -24,16 +25,10 @@ pub view Recommendations() {
         </p>
       }
     </header>
-    if console.recommendations.is_empty() {
+    if console.recommendations.is_empty() and console.suggestion is none {
       <NoAdvice/>
     } else {
-      <ul class="moves">
-        for move in console.recommendations { <Recommendation move={move}/> }
-      </ul>
-      <div class="answers">
-        <button class="primary" on.click={console.follow_advice()}>"Send all"</button>
-        <button disabled={not clock.is_asking} on.click={clock.put_off_advice()}>"Not now"</button>
-      </div>
+      <Advice/>
     }
     <label class="automatic">
       <input
@@ -45,6 +40,23 @@ pub view Recommendations() {
       "Send without asking"
     </label>
   </section>
+}
+
+view Advice() {
+  live has_moves = not console.recommendations.is_empty()
+
+  if @has_moves {
+    <ul class="moves">
+      for move in console.recommendations { <Recommendation move={move}/> }
+    </ul>
+  }
+  if console.suggestion is some(suggestion) { <SuggestedRedirect suggestion={suggestion}/> }
+  <div class="answers">
+    if @has_moves {
+      <button class="primary" on.click={console.follow_advice()}>"Send all"</button>
+    }
+    <button disabled={not clock.is_asking} on.click={clock.put_off_advice()}>"Not now"</button>
+  </div>
 }
 
 view Recommendation(move: Move) {
@@ -78,7 +90,7 @@ view Recommendation(move: Move) {
 view NoAdvice() {
   <div class="quiet">
     <Icon name={icons.radio_tower}/>
-    <p>"No free vehicle has a ready task."</p>
+    <p>"There's nothing to do right now."</p>
     <p>
       if clock.is_playing { "Pick" } else { "Press Play, or pick" }
       " a vehicle to redirect it or send it ahead."
