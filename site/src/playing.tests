@@ -4,12 +4,21 @@ import test_tabs { BrowserTab, css, open_blank_tab, wait }
 import ./rules/scenario { ScenarioId }
 import ./rules/shift { Shift }
 
-// Lets the console work the rest of the shift.
+// Lets the console work the rest of the shift, and takes none of its suggestions.
 pub fn finish(tab: BrowserTab) {
   if not tab.is_checked("Send without asking") { tab.click("Send without asking") }
   tab.click("10×")
   tab.click("Play")
-  wait(20s)
+  put_off_until_over([tab])
+}
+
+pub fn put_off_until_over(tabs: [BrowserTab]) {
+  loop {
+    wait(20s)
+    waiting = tabs.filter(tab => tab.is_visible("Waiting for you"))
+    if waiting.is_empty() { return }
+    for tab in waiting { tab.click("Not now") }
+  }
 }
 
 // Goes on a minute at a time until the clock shows this time.

@@ -1,5 +1,5 @@
 import test_tabs { BrowserTab, css, open_tab, wait }
-import ./playing { finish, redirect_a_fueler_by_hand }
+import ./playing { finish, put_off_until_over, redirect_a_fueler_by_hand }
 
 with test_tabs
 
@@ -129,7 +129,7 @@ test "two tabs that finish together both keep their results" {
     for control in ["Send without asking", "10×", "Play"] { tab.click(control) }
   }
 
-  wait(20s)
+  put_off_until_over([first, second])
   first.click("Another shift")
   expect first.texts(css(".to-beat"))
     == ["11 min to beat · your best 11", "55 min to beat · your best 55", "63 min to beat"]

@@ -1,5 +1,5 @@
 import test_tabs { css, open_tab, wait }
-import ../playing { open_shift }
+import ../playing { open_shift, step_to }
 import ../rules/scenario { ScenarioId, scenario }
 import ../rules/shift { Shift }
 
@@ -8,9 +8,7 @@ with test_tabs
 test "the radio tells of everything that has happened, with the newest first" {
   tab = open_tab("/")
   tab.click("Send without asking")
-  tab.click("10×")
-  tab.click("Play")
-  wait(150ms * 38 + 50ms)
+  step_to(tab, "06:38")
   expect tab.texts(css(".radio li")) == [
     "06:37 MR 140 has arrived.",
     "06:35 KV 204 left on time.",

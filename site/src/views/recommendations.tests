@@ -1,5 +1,5 @@
 import test_tabs { BrowserTab, css, open_tab, wait }
-import ../playing { open_shift }
+import ../playing { finish, open_shift }
 import ../rules/helpers { followed_to }
 
 with test_tabs
@@ -51,12 +51,9 @@ test "advice that's put off lets the clock run until there's something new" {
   expect tab.is_visible("Waiting for you")
 }
 
-test "the console can work a whole shift by itself" {
+test "the console can work a whole shift by itself, if its suggestions are put off" {
   tab = open_tab("/")
-  tab.click("Send without asking")
-  tab.click("10×")
-  tab.click("Play")
-  wait(20s)
+  finish(tab)
   expect tab.is_visible("Shift over") and tab.is_disabled("Play")
   expect tab.texts(css(".outlook"))
     == ["On time", "3 min late", "On time", "4 min late", "On time", "4 min late"]

@@ -1,0 +1,115 @@
+import test_tabs { BrowserTab, css, open_tab, wait }
+import ./playing { open_shift, step_to }
+import ./rules/helpers { followed_to }
+import ./rules/scenario { ScenarioId }
+
+with test_tabs
+
+// Plays a shift at 10× without asking, until the clock waits.
+fn play(id: ScenarioId) -> BrowserTab {
+  tab = open_shift(id, followed_to(id, 0))
+  for control in ["Send without asking", "10×", "Play"] { tab.click(control) }
+  wait(20s)
+  tab
+}
+
+fn shown(tab: BrowserTab) -> List<Text> { tab.texts(css(".state, .clock, .suggestion .saving")) }
+
+test "the clock waits for a suggestion though it sends without asking, and goes on once it's taken" {
+  tab = play(:evening)
+  expect shown(tab) == ["Waiting for you", "18:41", "saves 9 min"]
+  expect tab.texts(css(".score dd"))[0] == "47 min"
+  tab.click("Redirect")
+  wait(200ms)
+  expect shown(tab) == ["Running", "18:42"]
+}
+
+test "a suggestion that's put off stays on show, and the clock next waits for another" {
+  tab = play(:morning)
+  expect shown(tab) == ["Waiting for you", "06:17", "saves 4 min"]
+  tab.click("Not now")
+  wait(150ms * 6 + 50ms)
+  expect shown(tab) == ["Running", "06:23", "saves 3 min"] and tab.is_disabled("Not now")
+  wait(150ms)
+  expect shown(tab) == ["Running", "06:24"]
+  wait(20s)
+  expect shown(tab) == ["Waiting for you", "06:25", "saves 3 min"]
+  expect tab.texts(css("#suggested-move"))
+    == ["Move Loader 1 from loading AU 317 to unloading TN 881."]
+}
+
+test "a suggestion that was put off can still be taken" {
+  tab = play(:morning)
+  tab.click("Not now")
+  wait(150ms * 3 + 50ms)
+  tab.click("Redirect")
+  expect tab.texts(css(".clock, #duty-fueler_2")) == ["06:20", "Driving to KV 562, 1 min"]
+}
+
+fn send(tab: BrowserTab, unit: Str, code: Str) {
+  tab.click(unit)
+  tab.click("Send {unit} to {code}")
+}
+
+test "a suggestion stays put off through an order that leaves it, and not if it goes and comes back" {
+  tab = play(:morning)
+  tab.click("Not now")
+  send(tab, "Tug 2", "KV 562")
+  expect shown(tab) == ["Running", "06:17", "saves 4 min"]
+  tab.click("Redirect")
+  send(tab, "Fueler 2", "AU 317")
+  wait(20s)
+  expect shown(tab) == ["Waiting for you", "06:17", "saves 4 min"]
+}
+
+// At 12:36 and for the next six minutes, it's Loader 1 to TN 106. At 12:43 it's to AU 609.
+test "the clock waits again when the same vehicle is suggested for another task" {
+  tab = play(:midday)
+  expect shown(tab) == ["Waiting for you", "12:36", "saves 22 min"]
+  tab.click("Not now")
+  wait(20s)
+  expect shown(tab) == ["Waiting for you", "12:43", "saves 27 min"]
+}
+
+test "Not now puts off a suggestion along with the recommendations, until an undo" {
+  tab = open_shift(:morning, followed_to(:morning, 21))
+  tab.click("Play")
+  tab.click("Not now")
+  expect shown(tab) == ["Running", "06:21", "saves 4 min"] and tab.count(css(".moves li")) > 0
+  tab.click("Redirect")
+  tab.click("Undo")
+  tab.click("Send all")
+  tab.click("Play")
+  expect shown(tab) == ["Waiting for you", "06:21", "saves 4 min"]
+}
+
+// At 18:54 Fueler 1 is freed, and there's only a suggestion once it has been sent on.
+test "the clock waits for a suggestion that comes of sending what an order left recommended" {
+  tab = open_shift(:evening, followed_to(:evening, 24))
+  tab.click("Send without asking")
+  tab.click("Fueler 1")
+  tab.click("Call it off")
+  tab.click("Play")
+  expect shown(tab) == ["Running", "18:54"]
+  wait(20s)
+  expect shown(tab) == ["Waiting for you", "18:54", "saves 12 min"]
+}
+
+// The shift's delay if each suggestion is taken as it appears, and how many there were.
+fn taking_each(id: ScenarioId) -> (Text, Int) {
+  tab = play(id)
+  var taken = 0
+  while tab.is_visible("Waiting for you") {
+    tab.click("Redirect")
+    taken += 1
+    wait(20s)
+  }
+
+  (tab.texts(css(".result b"))[0], taken)
+}
+
+test "taking each suggestion beats the console" {
+  set_time_limit(120s)
+  (id, delay, taken) = each((ScenarioId.morning, "4", 2), (:midday, "31", 2), (:evening, "52", 1))
+  expect taking_each(id) == ("{delay}", taken)
+}
