@@ -41,7 +41,7 @@ pub fn waiting_at(ramp: Ramp, stand: Stand, equipment: Equipment, stage: Stage) 
   claim if result is some(job) { job.stand == stand }
 
   job = Job { stand, task: try ramp.turn(stand).next_task(equipment) }
-  if ramp.unit_for(stand, equipment) is none and job.is_at(ramp, stage) { job } else { none }
+  if job.is_at(ramp, stage) and ramp.unit_for(stand, equipment) is none { job } else { none }
 }
 
 // The jobs at this stage that are waiting for this kind of vehicle, with the least spare time
@@ -104,7 +104,9 @@ pub fn moves_for(ramp: Ramp, equipment: Equipment, stage: Stage) -> List<Move> {
     }
   }
 
+  // A suggestion takes many forecasts, and at most of their minutes no vehicle of a kind is free.
   free = ramp.free_units(equipment)
+  if free.is_empty() { return [] }
   jobs = queue(ramp, equipment, stage)
   units = nearest_for_each(ramp, free, jobs)
   moves = List.filled_by(units.size, at => Move { unit: units[at], job: jobs[at], stage })

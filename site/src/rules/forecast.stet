@@ -33,8 +33,9 @@ pub fn play_out(take start: Ramp) -> List<Ramp> {
     invariant every at, minute in minutes { is_advised(begun_at(old start, minutes, at), minute) }
 
     follow(edit ramp)
+    next = ramp.after_minute()
     minutes.push(ramp)
-    ramp = ramp.after_minute()
+    ramp = next
   }
 
   minutes.push(ramp)
