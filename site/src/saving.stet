@@ -33,13 +33,12 @@ task save {
   run while @kept is not none
   restart on @progress
 
-  // Only a change is saved, so that a reload doesn't replace another tab's later work.
-  if @kept != @progress {
-    @kept = @progress
-    @own_shift.set(@progress)
-    @latest_shift.set(@progress)
-  }
-
+  // Only a change is saved, so that a reload replaces neither another tab's later work nor a
+  // result.
+  if @kept == @progress { return }
+  @kept = @progress
+  @own_shift.set(@progress)
+  @latest_shift.set(@progress)
   if console.ramp.is_over() {
     record(Best { id: console.id, delay: console.ramp.total_delay() })
   }

@@ -1,4 +1,4 @@
-import test_tabs { BrowserTab, css, open_tab, wait }
+import test_tabs { BrowserTab, css, open_blank_tab, open_tab, wait }
 import ./playing { finish, put_off_until_over, redirect_a_fueler_by_hand }
 
 with test_tabs
@@ -133,4 +133,37 @@ test "two tabs that finish together both keep their results" {
   first.click("Another shift")
   expect first.texts(css(".to-beat"))
     == ["11 min to beat · your best 11", "55 min to beat · your best 55", "63 min to beat"]
+}
+
+fn open_saved(shift: Str, results: Str) -> BrowserTab {
+  tab = open_blank_tab()
+  tab.store(:local, "ramp-progress", shift)
+  tab.store(:local, "ramp-bests", results)
+  tab.visit("/")
+  tab
+}
+
+// The console gave these orders before it looked ahead, so the tug only set out at 06:30.
+const orders_of_old: List<Text> = [
+  `{"at":0,"command":{"send":["loader_1",0]}}`,
+  `{"at":0,"command":{"send":["fueler_1",0]}}`,
+  `{"at":10,"command":{"send":["loader_1",0]}}`,
+  `{"at":29,"command":{"send":["fueler_1",0]}}`,
+  `{"at":30,"command":{"send":["tug_1",0]}}`,
+]
+
+test "a shift that was saved before the console looked ahead opens with its orders as they were" {
+  saved = `{"id":"morning","minute":37,"orders":[` + orders_of_old.join(",") + "]}"
+  tab = open_saved(saved, `[{"id":"morning","delay":20}]`)
+  expect tab.texts(css(".clock, #flight-1 .outlook")) == ["06:37", "2 min late"]
+  expect tab.stored(:local, "ramp-progress") == saved
+  tab.click("Change shift")
+  expect tab.texts(css(".to-beat"))[0] == "11 min to beat · your best 20"
+}
+
+test "a best result stays, though the relief now finishes the saved shift with less delay" {
+  tab = open_saved(`{"id":"morning","orders":[],"minute":256}`, `[{"id":"morning","delay":1082}]`)
+  expect tab.texts(css(".result b")) == ["1072"]
+  tab.click("Another shift")
+  expect tab.texts(css(".to-beat"))[0] == "11 min to beat · your best 1082"
 }
