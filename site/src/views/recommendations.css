@@ -26,3 +26,8 @@ li small span { color: var(--tone); font-weight: 600; }
 .quiet p { margin: 0; }
 
 .automatic { margin: 0; padding-top: 10px; border-top: 1px solid var(--border); }
+
+@media (max-width: 640px) {
+  .desk { min-height: 0; }
+  .quiet :global(svg) { display: none; }
+}

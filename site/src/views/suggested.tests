@@ -73,3 +73,17 @@ test "the panel says that there's nothing to do only when it has no move and no 
   tab.click("Redirect")
   expect tab.is_visible(nothing)
 }
+
+test "a suggestion and the recommendations all fit in the panel, from a phone to a wide screen" {
+  set_time_limit(120s)
+  tab = open_shift(:morning, followed_to(:morning, 21))
+  for width in [360, 700, 1280] {
+    tab.resize(width, 800)
+    expect not tab.overflows_horizontally(css("html"))
+    parts = tab.bounding_boxes(css(".moves li, .suggestion, .answers, .automatic, .fleet h2"))
+    expect parts.size == 6
+    for at, part in parts {
+      expect parts[..at].all(earlier => not earlier.overlaps(part))
+    }
+  }
+}
