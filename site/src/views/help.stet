@@ -34,19 +34,31 @@ pub view Help() {
           "time than another can decide, when it or the work that follows it has longer to wait for "
           "a vehicle."
         </p>
+        <h3>"Sending ahead"</h3>
+        <p>
+          "Ready tasks get their vehicles first. Any that are left over are recommended to the tasks "
+          "that are known to be ready within 5 minutes. A vehicle that's sent ahead keeps that job, "
+          "whatever happens to the flight."
+        </p>
+        <h3>"Suggestions"</h3>
+        <p>
+          "When no vehicle of a kind is free, the console suggests the redirect that saves most, if "
+          "that's 3 minutes or more, and lists the estimates that it would change. Only you can take "
+          "it, so the clock waits for Redirect or Not now, even with Send without asking on."
+        </p>
         <h3>"Beating the console"</h3>
         <p>
-          "The console only sends a vehicle once a task is ready, and never calls one away. "
-          "You can send one ahead or redirect it. Pick it to see what each stand would save or cost. "
-          "Neither of you knows what will break next."
+          "The delay to beat comes of following every recommendation and taking no suggestion. "
+          "You can also send any vehicle sooner, or redirect it. Pick it to see what each stand "
+          "would save or cost. Neither of you knows what will break next."
         </p>
+      </div>
+      <div>
         <h3>"Tracing a delay"</h3>
         <p>
           "Choose a flight to see the chain of work and waits that leads to its departure. "
           "The first waits use up its spare time, and the rest add up to its delay."
         </p>
-      </div>
-      <div>
         <h3>"Keys"</h3>
         <shortcuts.Sheet commands={keys.commands}/>
         <p class="muted">"In a chart, ← and → go from bar to bar."</p>

@@ -87,3 +87,10 @@ test "a suggestion and the recommendations all fit in the panel, from a phone to
     }
   }
 }
+
+test "the help tells of sending ahead and of suggestions" {
+  tab = open_tab("/")
+  tab.click("How it works")
+  expect tab.has_text(css(".help"), "known to be ready within 5 minutes")
+  expect tab.has_text(css(".help"), "the clock waits for Redirect or Not now")
+}
