@@ -2,6 +2,7 @@ import ./activity { activity }
 import ./forecast { play_out }
 import ./helpers { Step, flight, pass, ramp_with, worked }
 import ./scenario { ScenarioId }
+import ./vehicle { stands }
 
 fn move(unit: Unit, stand: Stand, task: Task) -> Move { Move { unit, job: Job { stand, task } } }
 

@@ -16,7 +16,7 @@ pub spec fn ramp_at(scenario: Scenario, orders: [Order], minute: Int) -> Ramp? {
   if minute < handover_minute {
     with_orders(try start, orders, minute)
   } else {
-    with_relief(try start)
+    with_advice(try start)
   }
 }
 
@@ -27,10 +27,18 @@ pub spec fn with_orders(start: Ramp, orders: [Order], minute: Int) -> Ramp? {
   if last.at == minute { with_order(ramp, last.command) } else { ramp }
 }
 
-// The four kinds of step. Each is the real code, whose own claims say what it does.
+// The ramp this many minutes into the forecast from `start`.
+pub spec fn forecast_at(start: Ramp, minutes: Int) -> Ramp? {
+  if minutes <= 0 { return with_advice(start) }
+  with_advice(try a_calm_minute_after(try forecast_at(start, minutes - 1)))
+}
+
+// The five kinds of step. Each is the real code, whose own claims say what it does.
 fn first_ramp(scenario: Scenario) -> Ramp? { Ramp(scenario.flights, scenario.parked) }
 
 pub fn a_minute_after(ramp: Ramp, surprises: [Surprise]) -> Ramp? { next_minute(ramp, surprises) }
+
+pub fn a_calm_minute_after(ramp: Ramp) -> Ramp? { ramp.after_minute() }
 
 pub fn with_order(before: Ramp, command: Command) -> Ramp? {
   if before.is_over() { return before }
@@ -44,7 +52,7 @@ pub fn with_order(before: Ramp, command: Command) -> Ramp? {
   ramp
 }
 
-fn with_relief(before: Ramp) -> Ramp? {
+pub fn with_advice(before: Ramp) -> Ramp? {
   if before.is_over() { return before }
   var ramp = before
   follow(edit ramp)
@@ -136,4 +144,11 @@ proof fn later_orders_do_nothing_yet(start: Ramp, orders: [Order], from: Int, mi
   if orders.size > 0 {
     later_orders_do_nothing_yet(start, orders[..orders.size - 1], from, minute)
   }
+}
+
+pub proof fn forecasts_stay_together(a: Ramp, b: Ramp, minutes: Int) {
+  require with_advice(a) == with_advice(b)
+  claim forecast_at(a, minutes) == forecast_at(b, minutes)
+
+  if minutes > 0 { forecasts_stay_together(a, b, minutes - 1) }
 }

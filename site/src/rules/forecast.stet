@@ -1,6 +1,7 @@
 // What will happen if every recommendation is followed from now on, and nothing else goes wrong.
 // A forecast is only given a Ramp, so it can't know of the surprises that are still to come.
 import ./advice { follow, recommend, were_made }
+import ./course { forecast_at, with_advice }
 import ./history { is_history, leads_up_to }
 import ./ramp { Ramp, only_duties_differ }
 import ./vehicle { Stand, Unit }
@@ -22,6 +23,7 @@ pub fn play_out(take start: Ramp) -> List<Ramp> {
 
   // Nothing goes wrong in it, and at each minute just the recommended vehicles are sent.
   claim every at in 0..result.size - 1 { is_advised(begun_at(old start, result, at), result[at]) }
+  claim every at, ramp in result { forecast_at(old start, at) == some(ramp) }
 
   var ramp = start, minutes = List<Ramp>()
   while not ramp.is_over() {
@@ -31,6 +33,8 @@ pub fn play_out(take start: Ramp) -> List<Ramp> {
     invariant leads_up_to(minutes, ramp) and ramp.now == (old start).now + minutes.size
     invariant ramp == begun_at(old start, minutes, minutes.size)
     invariant every at, minute in minutes { is_advised(begun_at(old start, minutes, at), minute) }
+    invariant every at, minute in minutes { forecast_at(old start, at) == some(minute) }
+    invariant forecast_at(old start, minutes.size) == with_advice(ramp)
 
     follow(edit ramp)
     next = ramp.after_minute()
@@ -40,6 +44,22 @@ pub fn play_out(take start: Ramp) -> List<Ramp> {
 
   minutes.push(ramp)
   minutes
+}
+
+// Following the recommendations now changes no minute of the forecast, and so no estimate.
+pub proof fn following_changes_no_forecast(before: Ramp, after: Ramp) {
+  require recommend(before) returns _ and is_advised(before, after)
+  claim play_out(after) == play_out(before)
+
+  spec (a, b) = (play_out(before), play_out(after))
+  advice.following_leaves_nothing_to_recommend(before, after)
+  advice.the_moves_decide_the_ramp(before, after, a[0], recommend(before))
+  advice.the_moves_decide_the_ramp(after, after, b[0], recommend(after))
+  prove every at in 0..min(a.size, b.size) { a[at] == b[at] } by {
+    course.forecasts_stay_together(before, after, at)
+  }
+
+  prove a[min(a.size, b.size) - 1] == b[min(a.size, b.size) - 1]
 }
 
 // The ramp as it's expected to be when the last aircraft has left.

@@ -111,6 +111,10 @@ pub fn Shift.follow_advice(edit self) {
   claim were_made(old @ramp, @ramp, recommended)
   claim @orders == old @orders + orders_for(recommended, @ramp.now)
 
+  // It leaves nothing to recommend, and changes no estimate.
+  claim advice.recommend(@ramp).is_empty()
+  claim forecast.play_out(@ramp) == forecast.play_out(old @ramp)
+
   moves = advice.recommend(@ramp)
   for at, move in moves {
     invariant @scenario == old @scenario and @past == old @past
@@ -119,6 +123,9 @@ pub fn Shift.follow_advice(edit self) {
 
     @give(:send(move.unit, move.job.stand))
   }
+
+  proof advice.following_leaves_nothing_to_recommend(old @ramp, @ramp)
+  proof forecast.following_changes_no_forecast(old @ramp, @ramp)
 }
 
 // A minute passes. If that brings the handover, the relief works all of the rest.
@@ -274,6 +281,7 @@ pub fn Shift.timeline(self) -> List<Ramp> {
   claim is_history(result) and every minute, ramp in result { ramp.now == minute }
   claim result.size > @past.size and result[..@past.size] == @past
   claim result[result.size - 1].is_over()
+  claim result[@past.size..] == forecast.play_out(@ramp)
 
   ahead = forecast.play_out(@ramp)
   proof history.orders_leave_the_past_alone(@past, @ramp, ahead[0])

@@ -1,6 +1,6 @@
 // The console's suggestion: the one redirect of a busy vehicle that would save most. Nothing in the
 // rules ever takes it, since that's for the coordinator to decide.
-import ./advice { Job, waiting_at }
+import ./advice { Job, waiting }
 import ./forecast { outcome, outcome_of_sending }
 import ./ramp { Ramp }
 import ./vehicle { Stand, Unit, stands }
@@ -31,8 +31,7 @@ fn redirects_of(ramp: Ramp, unit: Unit) -> List<Redirect> {
   if not ramp.free_units(unit.equipment).is_empty() { return [] }
   task = ramp.turn(stand).next_task(unit.equipment)
     else panic("a vehicle is only sent where it has a task")
-  waiting = stands.filter_map(other => waiting_at(ramp, other, unit.equipment, :ready))
-  waiting.map(to => Redirect { unit, from: Job { stand, task }, to })
+  waiting(ramp, unit.equipment, :ready).map(to => Redirect { unit, from: Job { stand, task }, to })
 }
 
 // `expected` is the outcome without the redirect.
