@@ -3,7 +3,7 @@
 import ./advice { follow, recommend, were_made }
 import ./course { forecast_at, with_advice }
 import ./history { is_history, leads_up_to }
-import ./ramp { Ramp, only_duties_differ }
+import ./ramp { Ramp, only_duties_differ, was_sent }
 import ./vehicle { Stand, Unit }
 
 spec fn is_advised(before: Ramp, after: Ramp) -> Bool {
@@ -68,15 +68,17 @@ pub fn outcome(ramp: Ramp) -> Ramp {
   minutes[minutes.size - 1]
 }
 
-pub fn outcome_of_sending(ramp: Ramp, unit: Unit, stand: Stand) -> Ramp {
+pub fn after_sending(ramp: Ramp, unit: Unit, stand: Stand) -> Ramp {
+  claim was_sent(ramp, result, unit, stand)
+
   var moved = ramp
   moved.send(unit, stand)
-  outcome(moved)
+  moved
 }
 
 pub fn expected_delay(ramp: Ramp) -> Int { outcome(ramp).total_delay() }
 
 // The minutes that a move would add to the shift's expected delay. It's negative for a saving.
 pub fn effect_of(ramp: Ramp, unit: Unit, stand: Stand) -> Int {
-  outcome_of_sending(ramp, unit, stand).total_delay() - expected_delay(ramp)
+  expected_delay(after_sending(ramp, unit, stand)) - expected_delay(ramp)
 }
