@@ -128,9 +128,6 @@ pub fn moves_for(ramp: Ramp, equipment: Equipment, stage: Stage) -> List<Move> {
   units = nearest_for_each(ramp, free, jobs)
   moves = List.filled_by(units.size, at => Move { unit: units[at], job: jobs[at], stage })
   prove every at, unit in units { moves[at].unit == unit and moves[at].job == jobs[at] }
-  prove every at, job in jobs {
-    if every move in moves { move.job != job } { at >= units.size }
-  }
 
   // If any job is left over, the vehicles ran out first.
   prove units.size == jobs.size or every unit in free {

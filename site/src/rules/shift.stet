@@ -121,6 +121,9 @@ pub fn Shift.follow_advice(edit self) {
     invariant were_made(old @ramp, @ramp, moves[..at])
     invariant @orders == old @orders + orders_for(moves[..at], @ramp.now)
 
+    // Each vehicle is still free when its turn comes, so its order changes something and is kept.
+    prove @ramp.vehicle(move.unit).duty == :free and @ramp.can_send(move.unit, move.job.stand)
+    prove not @ramp.is_over()
     @give(:send(move.unit, move.job.stand))
   }
 

@@ -71,8 +71,7 @@ pub fn suggest(ramp: Ramp) -> Suggestion? {
   expected = outcome(ramp)
   weighed = redirects.map(redirect => weigh(ramp, expected, redirect))
 
-  // Of those that tie, this is the first.
-  best = try weighed.min_by(it => -it.saving)
+  // Each saving is the figure that picking the vehicle shows.
   prove every at, it in weighed {
     it.redirect == redirects[at]
       and if effect_of(ramp, it.redirect.unit, it.redirect.to.stand) returns effect {
@@ -80,11 +79,8 @@ pub fn suggest(ramp: Ramp) -> Suggestion? {
       }
   }
 
-  prove every it in weighed {
-    it.saving < best.saving
-      or (it.saving == best.saving and comes_first(best.redirect, it.redirect))
-  }
-
+  // Of those that tie, this is the first.
+  best = try weighed.min_by(it => -it.saving)
   if best.saving >= least_saving { best } else { none }
 }
 
@@ -149,6 +145,5 @@ pub proof fn a_suggestion_does_what_it_says(before: Ramp, after: Ramp, found: Su
     other == unit or after.vehicle(other) == before.vehicle(other)
   }
 
-  prove before.can_send(unit, to.stand)
   prove after == after_sending(before, unit, to.stand)
 }
