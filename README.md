@@ -15,7 +15,7 @@ It's a web page with no server, written in Stet. Stet's pages are experimental, 
 - **Pick a vehicle,** on the map or in the list, to redirect it or send it ahead. Each stand shows what that would save or cost. You can also break it, to see what happens.
 - **Choose a flight** to see the waits behind its delay, and go back to try one again. A wait that's under way says how much of it has passed, as in "has waited 5 of 12 min".
 - **Watch for warnings** of breakdowns and late arrivals. When a minute brings any, they replace those from earlier minutes. The radio keeps them all.
-- **Beat the console,** which is the delay that comes of following every recommendation. There are three named shifts and 9,999 numbered ones.
+- **Beat the console,** which is the delay that comes of following every recommendation and taking no suggestion. There are three named shifts and 9,999 numbered ones.
 
 Press `?` for help and the keys. A key that's held acts once, except the one that goes on a minute. The shift and your best results are kept in the browser. A tab that you've worked in keeps its own shift through a reload, and a new tab opens the one that changed last. A reload comes back paused, at 1×, and asking before it sends.
 
@@ -28,7 +28,8 @@ Undo has no redo, *Work it again* drops the finished shift without asking, and o
 - A vehicle that was sent ahead keeps that job, whatever happens to the flight, and counts as busy in a trace.
 - For each kind of vehicle with none free, the console tries moving each one that has a job to each ready task of that kind that has no vehicle. It **suggests** the move that saves most, if that's 3 minutes or more. A tie goes to the vehicle that's higher in the equipment list, and then to the lower stand. A vehicle that's recommended is free until it's sent, so a suggestion for its kind only comes after that.
 - *Send all*, *Send without asking*, the estimates, the delay to beat and the relief never take a suggestion.
-- *Not now* puts off all that the panel shows. A recommendation to send ahead is asked about again when its task becomes ready. A suggestion stays put off for as long as that vehicle and that task go on being suggested, and you can still take it.
+- *Not now* puts off all that the panel shows. A recommendation to send ahead is asked about again when its task becomes ready. A suggestion stays put off for as long as that vehicle and that task go on being suggested, and you can still take it. One that goes and comes back is new, and so is any after Undo.
+- Best results from before the console looked ahead are kept. A saved shift opens with its orders as they were given, though one that the relief finished may now end differently.
 
 ## Where the brief left a choice
 
@@ -55,15 +56,25 @@ The rules are in site/src/rules, which has no vars or views. The proofs cover ev
 - Sending, calling off or breaking a vehicle changes that vehicle's duty and no other's, except that one whose stand is taken over is freed. No order repairs a vehicle.
 - As minutes pass, a vehicle keeps its job until the task ends, and a broken one stays broken until its repair is due. From then on it's free.
 
-**A freed vehicle is recommended to the ready task with the least spare time** (advice.stet, spare.stet, forecast.stet). It's proved that:
-- Each recommendation pairs a free vehicle with a ready task that has none, and no vehicle or task is in two. The most urgent task gets the nearest free vehicle, and is listed first.
-- A ready task is only passed over when every free vehicle of its kind has a task with no more spare time. Of two with the same, the lower stand is served first.
-- Following the recommendations sends just those vehicles to just those tasks. Afterward no vehicle is idle while a ready task lacks one of its kind.
+**A freed vehicle is recommended to the ready task with the least spare time** (advice.stet, coming.stet, spare.stet, forecast.stet). It's proved that:
+- Each recommendation pairs a free vehicle with a task that has none, and is ready or coming up. No vehicle or task is in two. The ready ones are listed first.
+- Among the ready tasks, and then among those coming up, the most urgent gets the nearest free vehicle and is listed first. One is only passed over when every vehicle that was left has a task with no more spare time. Of two with the same, the lower stand is served first.
+- No vehicle is recommended ahead while a ready task of its kind has neither a vehicle nor a recommendation.
+- A task is coming up exactly when the rule under *Looking ahead* says so. With no order and no surprise, it's then ready in just the minutes that were said.
+- Following the recommendations sends just those vehicles to just those tasks, and takes none off a job. Afterward no vehicle is idle while a task that's ready or coming up lacks one of its kind.
+- *Send all* leaves nothing to recommend, and changes no minute of the forecast, and so no estimate.
 - A ready task's spare time is the time until its flight is due out, less its own work and that of the tasks which wait for it. It loses a minute for each minute that it's kept waiting, and a flight that can still be on time stays so exactly when every such task has some left.
 - A task that isn't ready has the same figure, counted from the soonest that it can start.
 - The forecast behind the estimates sends just the recommended vehicles at each minute, and has no surprises.
 
 Other ties, as between two vehicles that are equally near, are left to the order of the tables.
+
+**Taking a suggestion does exactly what it said** (suggestion.stet). It's proved that:
+- A suggestion moves a vehicle that has a job, with none of its kind free, to a ready task of that kind that has no vehicle. It names the task that would be left.
+- It saves 3 minutes or more, no other such move saves more, and ties go by the equipment list and then the stand. There's none only when every such move saves less than 3.
+- Sending that vehicle changes no other's duty, and lowers the expected delay by just the saving, which is the figure for picking the vehicle. The flights that are listed, in stand order, are just those whose estimates change, from and to the minutes that are given.
+
+When the clock waits, and what *Not now* puts off, is only tested.
 
 **The minutes attributed to causes add up to the flight's delay** (trace.stet, blame.stet, activity.stet). It's proved that:
 - A flight's delay is the minutes from when it was due out to the end of its pushback, or 0 if it wasn't late. The causes add up to that.
@@ -85,13 +96,13 @@ That a trace never panics is only tested, on generated shifts and timetables. So
 
 That a replay records the same list of orders again is only tested.
 
-**Also only tested:** what each move would save, the delay to beat, that every shift comes to an end, writing and reading the saved text, that each control gives the order that it names, and all that the page shows. Page tests read back the cards, the map, the charts, the trace and the debrief, and one works a whole shift beside the rules.
+**Also only tested:** what any other move would save, the delay to beat, that every shift comes to an end, writing and reading the saved text, that each control gives the order that it names, and all that the page shows. Page tests read back the cards, the map, the charts, the trace and the debrief, and one works a whole shift beside the rules. The recommendations and the suggestion are also compared with plain models, on generated shifts. That 10× keeps its pace was measured by hand in Chromium.
 
 ## The code
 
 | In site/src | |
 |-|-|
-| rules/ | The simulation, the recommendations, the forecast and the trace. Only claims use history and course |
+| rules/ | The simulation, the recommendations, the suggestion, the forecast and the trace. Only claims use history and course |
 | console, clock, picking, tracing, session, saving, keys | The page's state |
 | words, explain, news, bars | Plain functions that turn the rules' values into text and bars |
 | views/ | The panels, each with its styles |
