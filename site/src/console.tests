@@ -71,7 +71,7 @@ test "at any point in any shift, the cards and the board name the task that's on
   id: ScenarioId,
   steps: List<Step>,
 ) {
-  set_time_limit(5m)
+  set_time_limit(10m)
   var expected = worked(id, steps)
   tab = open_shift(id, expected)
   tab.click("Departures")

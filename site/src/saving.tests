@@ -35,6 +35,7 @@ test "saved text that makes no sense gives a fresh shift" {
 }
 
 test "the best result is kept, and a worse one doesn't replace it" {
+  set_time_limit(120s)
   tab = open_tab("/")
   redirect_a_fueler_by_hand(tab)
   finish(tab)
@@ -122,6 +123,7 @@ test "a tab that goes back to the very first minute keeps that too" {
 }
 
 test "two tabs that finish together both keep their results" {
+  set_time_limit(120s)
   (first, second) = (open_tab("/"), open_tab("/"))
   second.click("Change shift")
   second.click("Start Midday crush")

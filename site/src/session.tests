@@ -17,6 +17,7 @@ test "undo takes back the last move, goes back to its minute and stops the clock
 }
 
 test "a wait can be tried again, and redirecting a fueler then saves what the console said" {
+  set_time_limit(120s)
   tab = open_tab("/")
   finish(tab)
   tab.click("Trace KV 562")

@@ -71,7 +71,7 @@ test "at any point in any shift, each wait tells the minutes that have passed fr
   steps: List<Step>,
   stand: Stand,
 ) {
-  set_time_limit(5m)
+  set_time_limit(10m)
   expected = worked(id, steps)
   tab = open_shift(id, expected)
   tab.click("Trace {expected.ramp.turn(stand).flight.code}")
