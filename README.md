@@ -8,12 +8,17 @@ It's a web page with no server, written in Stet. Stet's pages are experimental, 
     stet prove          # proves the claims
     stet test           # runs the tests, some of them in Chromium
 
+## A question for the owner
+
+**Is "other" right for a delay that has three or more kinds of cause?** The departure board may name only two, but the brief says that the minutes attributed to causes add up to the flight's delay. To keep both rules, the rest is given without naming a kind. So MR 055, which ends Evening storm 18 minutes late, reads "Breakdowns 10, Driving over 5, other 3".
+
 ## Using it
 
 - **Send** the recommended vehicles and press **Play**. Ready tasks get theirs first, and any that are left over are recommended to the tasks that are coming up. The clock waits whenever there's a new recommendation, unless you turn on *Send without asking*.
 - **Redirect** a vehicle when the console suggests it. It shows the saving, and every flight whose estimate would change. The clock always waits for a new suggestion, and only you can take one.
 - **Pick a vehicle,** on the map or in the list, to redirect it or send it ahead. Each stand shows what that would save or cost. You can also break it, to see what happens.
 - **Choose a flight** to see the waits behind its delay, and go back to try one again. A wait that's under way says how much of it has passed, as in "has waited 5 of 12 min".
+- **Open Departures** to see why each flight is late. The board's last column, *Reasons*, has what to tell the airline, as in "Equipment busy 7, Driving over 3".
 - **Watch for warnings** of breakdowns and late arrivals. When a minute brings any, they replace those from earlier minutes. The radio keeps them all.
 - **Beat the console,** which is the delay that comes of following every recommendation and taking no suggestion. There are three named shifts and 9,999 numbered ones.
 
@@ -29,7 +34,14 @@ Undo has no redo, *Work it again* drops the finished shift without asking, and o
 - For each kind of vehicle with none free, the console tries moving each one that has a job to each ready task of that kind that has no vehicle. It **suggests** the move that saves most, if that's 3 minutes or more. A tie goes to the vehicle that's higher in the equipment list, and then to the lower stand. A vehicle that's recommended is free until it's sent, so a suggestion for its kind only comes after that.
 - *Send all*, *Send without asking*, the estimates, the delay to beat and the relief never take a suggestion.
 - *Not now* puts off all that the panel shows. A recommendation to send ahead is asked about again when its task becomes ready. A suggestion stays put off for as long as that vehicle and that task go on being suggested, and you can still take it. One that goes and comes back is new, and so is any after Undo.
-- Best results from before the console looked ahead are kept. A saved shift opens with its orders as they were given, though one that the relief finished may now end differently.
+- Best results from before the console looked ahead are kept, even those that no longer beat it. A saved shift opens with its orders as they were given, though one that the relief finished may now end differently.
+
+## A delay's reasons
+
+- *Reasons* gives the kinds of cause that the flight's trace blames, under the debrief's names, each with its minutes. Waits of one kind count together, whatever their task or vehicle, and a kind that cost nothing is left out.
+- The costliest comes first. Ties go in this order: Equipment busy, Driving over, Left idle, Breakdowns, Late arrivals, Late cleaners, Tight timetable.
+- Only the two costliest are named, since the airlines' form has room for two delay codes. Any further minutes follow as "other", so the cell always adds up to the delay.
+- A flight with no delay has an empty cell. One that hasn't left shows the reasons for its estimate, worked out afresh after every minute, order and Undo.
 
 ## Where the brief left a choice
 
