@@ -1,9 +1,10 @@
-// Adds up a whole shift's delay by the kind of cause.
+// Adds up a whole shift's delay, or one flight's, by the kind of cause.
 import ./activity { Cause }
 import ./ramp { Ramp }
 import ./trace { Trace, trace }
 import ./vehicle { Stand, stand_count }
 
+// Kinds that cost the same are listed in this order.
 pub table Blame | label: Str {
   all_busy      | "Equipment busy"
   driving       | "Driving over"
@@ -68,6 +69,19 @@ pub fn shares(timeline: [Ramp]) -> List<Share> {
   claim every at in 1..result.size { result[at - 1].minutes >= result[at].minutes }
 
   tally(traces_of(timeline))
+}
+
+// The airlines' form has room for this many delay codes.
+const max_named = 2
+
+// `other` is the minutes of the kinds that there's no room to name.
+pub data Reasons { named: List<Share>, other: Int }
+
+// Why one flight is late.
+pub fn reasons(found: Trace) -> Reasons {
+  ranked = tally([found])
+  count = min(ranked.size, max_named)
+  Reasons { named: ranked[..count], other: ranked[count..].sum(share => share.minutes) }
 }
 
 fn traces_of(timeline: [Ramp]) -> List<Trace> {
