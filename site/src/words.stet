@@ -1,5 +1,6 @@
 // How the console words its times and figures.
 import ./rules/activity { activity }
+import ./rules/blame { Reasons }
 import ./rules/ramp { Ramp }
 import ./rules/tasks { Equipment, Task }
 import ./rules/vehicle { Stand, Unit }
@@ -34,6 +35,12 @@ pub fn wait(length: Int, since: Int) -> Text {
   } else {
     "waited {length} min"
   }
+}
+
+pub fn reasons(given: Reasons) -> Text {
+  var parts = given.named.map(share => "{share.blame.label} {share.minutes}")
+  if given.other > 0 { parts.push("other {given.other}") }
+  parts.join(", ")
 }
 
 // These two are the ends of class names in style.css.

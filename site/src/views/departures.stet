@@ -2,7 +2,10 @@
 import fields
 import extra/data_table
 import ../console
+import ../rules/blame
+import ../rules/trace { trace }
 import ../rules/vehicle { Stand, stands }
+import ../words
 
 data Departure {
   code: Text,
@@ -13,6 +16,7 @@ data Departure {
   departure: Text,
   delay: Int,
   status: Text,
+  reasons: Text,
 }
 
 Departure is fields.Fields
@@ -27,6 +31,7 @@ pub view Departures() {
     data_table.column("departure", "Leaves"),
     data_table.column("status", "Decided by"),
     data_table.column("delay", "Delay, min", numeric: true),
+    data_table.column("reasons", "Reasons"),
   ]
   live rows = stands.map(stand => departure(stand))
   live table = data_table.table(@rows, row => row.code, @columns, default_sort: "due")
@@ -46,5 +51,6 @@ fn departure(stand: Stand) -> Departure {
     departure: console.time(expected.departed_at else panic("every flight leaves in a forecast")),
     delay: expected.delay(),
     status: console.deciding[stand]?.label else "Has left",
+    reasons: words.reasons(blame.reasons(trace(console.timeline, stand))),
   }
 }

@@ -1,0 +1,87 @@
+import test_tabs { BrowserTab, css, open_tab }
+import ../playing { open_shift, step_to }
+import ../rules/helpers { followed_to }
+import ../rules/scenario { ScenarioId }
+
+with test_tabs
+
+// The board as this minute begins, when every earlier recommendation has been followed.
+fn open_board(id: ScenarioId, minute: Int) -> BrowserTab {
+  tab = open_shift(id, followed_to(id, minute))
+  tab.click("Departures")
+  tab
+}
+
+// Each flight's code and reasons.
+fn board(tab: BrowserTab) -> List<(Text, Text)> {
+  tab.texts(css("tbody td:is(:first-child, :last-child)")).chunks(2).map(row => (row[0], row[1]))
+}
+
+fn reasons_for(tab: BrowserTab, code: Str) -> Text {
+  row = board(tab).first_where(it => it.0 == code) else panic("no such flight")
+  row.1
+}
+
+// TN 925 also waits 14 minutes for busy loaders, which cost it nothing.
+test "the last column gives the reasons for each estimate, and is empty for a flight on time" {
+  tab = open_tab("/")
+  tab.click("Departures")
+  expect tab.texts(css("thead th:last-child")) == ["Reasons"]
+  expect board(tab) == [
+    ("KV 204", ""),
+    ("KV 562", ""),
+    ("AU 317", ""),
+    ("TN 881", "Driving over 2, Equipment busy 1"),
+    ("TN 925", "Driving over 4"),
+    ("MR 140", ""),
+  ]
+}
+
+test "the reasons are worked out afresh after a minute, an order and Undo" {
+  tab = open_board(:morning, 15)
+  tab.click("Send without asking")
+  step_to(tab, "06:16")
+  expect reasons_for(tab, "KV 562") == ""
+  step_to(tab, "06:17")
+  expect reasons_for(tab, "KV 562") == "Breakdowns 3, Driving over 1"
+  tab.click("Redirect")
+  expect reasons_for(tab, "KV 562") == ""
+  tab.click("Undo")
+  expect reasons_for(tab, "KV 562") == "Breakdowns 3, Driving over 1"
+}
+
+// TN 106 has two waits of each kind, and AU 609's 5 is a loader's 4 and a tug's 1.
+test "waits of one kind count together, whatever their task or vehicle" {
+  tab = open_board(:midday, 120)
+  expect tab.is_visible("Work it again")
+  expect board(tab) == [
+    ("KV 330", ""),
+    ("AU 452", "Driving over 4"),
+    ("AU 609", "Driving over 5, Equipment busy 3"),
+    ("MR 718", "Equipment busy 7, Driving over 3"),
+    ("TN 106", "Equipment busy 13, Driving over 4"),
+    ("MR 273", "Equipment busy 10, Driving over 6"),
+  ]
+}
+
+test "a tight timetable is a reason, and busy equipment comes first in a tie" {
+  tab = open_board(:evening, 0)
+  expect reasons_for(tab, "KV 476") == "Tight timetable 2"
+  expect reasons_for(tab, "TN 392") == "Equipment busy 5, Driving over 5"
+}
+
+test "an idle vehicle moves up as it costs more, and isn't a reason while there's time to spare" {
+  tab = open_board(:evening, 0)
+  step_to(tab, "18:31")
+  expect reasons_for(tab, "KV 476") == "Tight timetable 2, Left idle 1"
+  expect reasons_for(tab, "KV 918") == ""
+  step_to(tab, "18:32")
+  expect reasons_for(tab, "KV 476") == "Left idle 2, Tight timetable 2"
+  expect reasons_for(tab, "KV 918") == ""
+}
+
+// MR 055 leaves 18 minutes late, and busy equipment is blamed for 3 of them.
+test "a third kind isn't named, but the cell still adds up to the delay" {
+  tab = open_board(:evening, 120)
+  expect reasons_for(tab, "MR 055") == "Breakdowns 10, Driving over 5, other 3"
+}
