@@ -1,6 +1,6 @@
 import test_tabs { BrowserTab, css, open_tab }
 import ../playing { open_shift, step_to }
-import ../rules/helpers { followed_to }
+import ../rules/helpers { Step, followed_to, worked }
 import ../rules/scenario { ScenarioId }
 
 with test_tabs
@@ -84,4 +84,35 @@ test "an idle vehicle moves up as it costs more, and isn't a reason while there'
 test "a third kind isn't named, but the cell still adds up to the delay" {
   tab = open_board(:evening, 120)
   expect reasons_for(tab, "MR 055") == "Breakdowns 10, Driving over 5, other 3"
+}
+
+// Both tugs stand by at flights that are left alone, while KV 476 is made ready and waits for one.
+fn open_long_reasons() -> BrowserTab {
+  start: List<Step> = [
+    :give(:send(:tug_1, 0)),
+    :give(:send(:tug_2, 1)),
+    :give(:send(:fueler_1, 4)),
+    :give(:send(:loader_1, 4)),
+    :pass(10),
+    :give(:send(:loader_1, 4)),
+  ]
+  hour = List.filled(4, Step.pass(15))
+
+  // Tug 2 breaks down in the first hour, and has to be sent again.
+  tab = open_shift(:evening, worked(:evening, start + hour + [:give(:send(:tug_2, 1))] + hour))
+  tab.click("Departures")
+  tab
+}
+
+test "long reasons stay on one line at 1440 px, and never make the page scroll sideways" {
+  set_time_limit(120s)
+  tab = open_long_reasons()
+  expect reasons_for(tab, "KV 476") == "Equipment busy 129, Breakdowns 15, other 8"
+  tab.resize(1440, 900)
+  expect not tab.overflows_horizontally(css(".board, .board td"))
+  expect tab.bounding_boxes(css("tbody tr")).all(row => row.height < 36.0)
+  for width in [360, 700, 1000, 1440] {
+    tab.resize(width, 900)
+    expect not tab.overflows_horizontally(css("html"))
+  }
 }
