@@ -116,3 +116,9 @@ test "long reasons stay on one line at 1440 px, and never make the page scroll s
     expect not tab.overflows_horizontally(css("html"))
   }
 }
+
+test "the help explains the column" {
+  tab = open_tab("/")
+  tab.click("How it works")
+  expect tab.has_text(css(".help"), "the Reasons column names the two costliest kinds of cause")
+}

@@ -59,6 +59,12 @@ pub view Help() {
           "Choose a flight to see the chain of work and waits that leads to its departure. "
           "The first waits use up its spare time, and the rest add up to its delay."
         </p>
+        <h3>"Reasons for a delay"</h3>
+        <p>
+          "Under Departures, the Reasons column names the two costliest kinds of cause in each "
+          "flight's trace, with their minutes. Any further minutes follow as “other”. Until a "
+          "flight has left, they're the reasons for its estimate."
+        </p>
         <h3>"Keys"</h3>
         <shortcuts.Sheet commands={keys.commands}/>
         <p class="muted">"In a chart, ← and → go from bar to bar."</p>
