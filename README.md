@@ -42,6 +42,7 @@ Undo has no redo, *Work it again* drops the finished shift without asking, and o
 - The costliest comes first. Ties go in this order: Equipment busy, Driving over, Left idle, Breakdowns, Late arrivals, Late cleaners, Tight timetable.
 - Only the two costliest are named, since the airlines' form has room for two delay codes. Any further minutes follow as "other", so the cell always adds up to the delay.
 - A flight with no delay has an empty cell. One that hasn't left shows the reasons for its estimate, worked out afresh after every minute, order and Undo.
+- At 1440 px the whole board shows, with a line for each flight. In a narrower window it may scroll within its panel. On a phone each flight is a card, which has no *Reasons* line if it's on time.
 
 ## Where the brief left a choice
 
@@ -96,8 +97,9 @@ When the clock waits, and what *Not now* puts off, is only tested.
 - The timetable is blamed for just the minutes by which the chain's work doesn't fit in it, and never for one that the flight could have saved with everything on hand.
 - A flight has one deciding task exactly until it has left. That task is unfinished, and is the one on the chain in the coming minute, or in the chain's first if the aircraft isn't due in yet.
 - The debrief puts each minute under its own kind of cause, and its totals add up to the shift's delay.
+- A flight's reasons name the two costliest kinds, or as many as cost anything if that's fewer, in the order that's given under *A delay's reasons*. Each has exactly the minutes that the trace blames on that kind, and with "other" they add up to the delay. There are none exactly when there's no delay.
 
-That a trace never panics is only tested, on generated shifts and timetables. So is that the cards and the board show the deciding task, on generated shifts.
+That a trace never panics is only tested, on generated shifts and timetables. So is that the cards and the board show the deciding task, on generated shifts. Putting each flight's reasons into words in its row, keeping them up to date, and that the board fits at 1440 px are only tested, on chosen shifts.
 
 **The page can only change the ramp through a `Shift`** (shift.stet, history.stet, course.stet). It's proved that:
 - Every minute that a shift has kept, and every minute of its forecast, follows from the one before by the rules above for work and driving.
@@ -108,7 +110,7 @@ That a trace never panics is only tested, on generated shifts and timetables. So
 
 That a replay records the same list of orders again is only tested.
 
-**Also only tested:** what any other move would save, the delay to beat, that every shift comes to an end, writing and reading the saved text, that each control gives the order that it names, and all that the page shows. Page tests read back the cards, the map, the charts, the trace and the debrief, and one works a whole shift beside the rules. The recommendations and the suggestion are also compared with plain models, on generated shifts. That 10× keeps its pace was measured by hand in Chromium.
+**Also only tested:** what any other move would save, the delay to beat, that every shift comes to an end, writing and reading the saved text, that each control gives the order that it names, and all that the page shows. Page tests read back the cards, the map, the charts, the trace and the debrief, and one works a whole shift beside the rules. The recommendations, the suggestion and the reasons are also compared with plain models, on generated shifts. That 10× keeps its pace was measured by hand in Chromium.
 
 ## The code
 

@@ -77,8 +77,30 @@ const max_named = 2
 // `other` is the minutes of the kinds that there's no room to name.
 pub data Reasons { named: List<Share>, other: Int }
 
+spec fn comes_before(found: Trace, first: Blame, second: Blame) -> Bool {
+  minutes_of(found, first) > minutes_of(found, second)
+    or (minutes_of(found, first) == minutes_of(found, second) and Int(first) < Int(second))
+}
+
 // Why one flight is late.
 pub fn reasons(found: Trace) -> Reasons {
+  spec named = result.named
+  claim every share in named { share.minutes == minutes_of(found, share.blame) > 0 }
+  claim named.size <= 2
+  claim if named.size == 2 { comes_before(found, named[0].blame, named[1].blame) }
+
+  // A kind that cost anything is only left out for two that come before it.
+  claim every blame: Blame {
+    minutes_of(found, blame) == 0
+      or (any share in named { share.blame == blame })
+      or (named.size == 2 and comes_before(found, named[1].blame, blame))
+  }
+
+  // No minute of the delay is lost or made up, and a flight that's on time is given no reason.
+  claim named.sum(share => share.minutes) + result.other == found.delay
+  claim result.other >= 0 and (named.size == 2 or result.other == 0)
+  claim named.is_empty() == (found.delay == 0)
+
   ranked = tally([found])
   count = min(ranked.size, max_named)
   Reasons { named: ranked[..count], other: ranked[count..].sum(share => share.minutes) }
@@ -102,6 +124,13 @@ fn tally(traces: [Trace]) -> List<Share> {
   claim result.sum(share => share.minutes) == traces.sum(found => found.delay)
   claim is_tally_of(result, traces)
   claim every at in 1..result.size { result[at - 1].minutes >= result[at].minutes }
+  claim every later in 0..result.size {
+    every earlier in 0..later {
+      if result[earlier].minutes == result[later].minutes {
+        Int(result[earlier].blame) < Int(result[later].blame)
+      }
+    }
+  }
 
   var totals = Blame.all.map(blame => Share { blame, minutes: 0 })
   for at, found in traces {
@@ -117,7 +146,7 @@ fn tally(traces: [Trace]) -> List<Share> {
 
   prove is_tally_of(totals.filter(share => share.minutes != 0), traces)
   totals.retain(share => share.minutes != 0)
-  totals.sorted_by(share => -share.minutes)
+  totals.sorted_by(share => (-share.minutes, Int(share.blame)))
 }
 
 fn add(edit totals: List<Share>, found: Trace) {
