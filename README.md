@@ -60,7 +60,7 @@ Undo has no redo, *Work it again* drops the finished shift without asking, and o
 
 ## The rules, and what's proved
 
-The rules are in site/src/rules, which has no vars or views. The proofs cover every timetable and every series of moves. They say nothing about a call that panics, as when a number overflows, or that never ends.
+The rules are in site/src/rules, which has no vars or views. The proofs cover every timetable and every series of moves. They say nothing about a call that panics, as when a number overflows, or that never ends. They stop at the rules, so all that the page shows, and that each control gives the order that it names, is only tested.
 
 **No task starts before its prerequisites finish and its vehicle has driven there** (turn.stet, ramp.stet). It's proved that:
 - A task gains a minute of work exactly when its aircraft and crew are there, all that it waits for is finished, and a vehicle of the right kind was sent and has arrived. That's a belt loader for the bags, a fuel truck for fueling and a tug for the pushback.
@@ -70,47 +70,48 @@ The rules are in site/src/rules, which has no vars or views. The proofs cover ev
 - As minutes pass, a vehicle keeps its job until the task ends, and a broken one stays broken until its repair is due. From then on it's free.
 
 **A freed vehicle is recommended to the ready task with the least spare time** (advice.stet, coming.stet, spare.stet, forecast.stet). It's proved that:
-- Each recommendation pairs a free vehicle with a task that has none, and is ready or coming up. No vehicle or task is in two. The ready ones are listed first.
-- Among the ready tasks, and then among those coming up, the most urgent gets the nearest free vehicle and is listed first. One is only passed over when every vehicle that was left has a task with no more spare time. Of two with the same, the lower stand is served first.
+- Each recommendation pairs a free vehicle with a task that has none, and is ready or coming up. No vehicle or task is in two. The ready ones are listed first, and each group goes by least spare time.
+- The ready tasks are served first, and then those coming up. For each kind of vehicle, the task with the least spare time gets the nearest free one, and so on until they run out. If two have the same spare time, the lower stand is served first.
 - No vehicle is recommended ahead while a ready task of its kind has neither a vehicle nor a recommendation.
-- A task is coming up exactly when the rule under *Looking ahead* says so. With no order and no surprise, it's then ready in just the minutes that were said.
+- A task is coming up exactly when the rule under *Looking ahead* says so. Once the recommended vehicles are sent, it's ready in just the minutes that were said, unless another order or a surprise comes first.
 - Following the recommendations sends just those vehicles to just those tasks, and takes none off a job. Afterward no vehicle is idle while a task that's ready or coming up lacks one of its kind.
 - *Send all* leaves nothing to recommend, and changes no minute of the forecast, and so no estimate.
-- A ready task's spare time is the time until its flight is due out, less its own work and that of the tasks which wait for it. It loses a minute for each minute that it's kept waiting, and a flight that can still be on time stays so exactly when every such task has some left.
-- A task that isn't ready has the same figure, counted from the soonest that it can start.
+- A ready task's spare time is the time until its flight is due out, less its own work and that of the tasks which wait for it. For a task that isn't ready, it's counted from the soonest that the task can start.
+- A ready task loses a minute of spare time for each minute that it waits. A flight that could be on time, with every vehicle on hand, loses that chance exactly when a task with none to spare has to wait.
 - The forecast behind the estimates sends just the recommended vehicles at each minute, and has no surprises.
 
-Other ties, as between two vehicles that are equally near, are left to the order of the tables.
+The proofs don't say how other ties go, as between two vehicles that are equally near.
 
-**Taking a suggestion does exactly what it said** (suggestion.stet). It's proved that:
+**A suggestion is the redirect that saves most, and does what it said** (suggestion.stet). It's proved that:
 - A suggestion moves a vehicle that has a job, with none of its kind free, to a ready task of that kind that has no vehicle. It names the task that would be left.
 - It saves 3 minutes or more, no other such move saves more, and ties go by the equipment list and then the stand. There's none only when every such move saves less than 3.
-- Sending that vehicle changes no other's duty, and lowers the expected delay by just the saving, which is the figure for picking the vehicle. The flights that are listed, in stand order, are just those whose estimates change, from and to the minutes that are given.
+- Taking it changes no other vehicle's job, and lowers the expected delay by just the saving. Picking the vehicle gives the same saving.
+- It lists just the flights whose estimates would change, in stand order, each with its minutes before and after.
 
-When the clock waits, and what *Not now* puts off, is only tested.
+These proofs take the expected delays as given. That they're read from the end of the forecast, and so match the estimates on the cards, is only tested. So is when the clock waits, and what *Not now* puts off.
 
 **The minutes attributed to causes add up to the flight's delay** (trace.stet, blame.stet, activity.stet). It's proved that:
 - A flight's delay is the minutes from when it was due out to the end of its pushback, or 0 if it wasn't late. The causes add up to that.
-- The chain has every minute from when the aircraft was due in until it left, just once. Each task on it was holding up the next, through to the pushback.
+- A trace follows a chain of tasks, each of which held up the next, through to the pushback. The chain has every minute from when the aircraft was due in until it left, just once.
 - Each of those minutes was really work, or a wait for the cause that's given: a late arrival, late cleaners, or a vehicle that was driving, idle, broken or busy.
 - Work is never blamed, and no wait for longer than it lasted. The first waits use up the spare time, and the later ones are blamed.
 - The timetable is blamed for just the minutes by which the chain's work doesn't fit in it, and never for one that the flight could have saved with everything on hand.
 - A flight has one deciding task exactly until it has left. That task is unfinished, and is the one on the chain in the coming minute, or in the chain's first if the aircraft isn't due in yet.
 - The debrief puts each minute under its own kind of cause, and its totals add up to the shift's delay.
-- A flight's reasons name the two costliest kinds, or as many as cost anything if that's fewer, in the order that's given under *A delay's reasons*. Each has exactly the minutes that the trace blames on that kind, and with "other" they add up to the delay. There are none exactly when there's no delay.
+- A flight's reasons name the two costliest kinds, or as many as cost anything if that's fewer, with the costliest first and ties in a fixed order. Each has exactly the minutes that the trace blames on that kind, and with "other" they add up to the delay. There are none exactly when there's no delay.
 
-That a trace never panics is only tested, on generated shifts and timetables. So is that the cards and the board show the deciding task, on generated shifts. Putting each flight's reasons into words in its row, keeping them up to date, and that the board fits at 1440 px are only tested, on chosen shifts.
+It's only tested that each kind has the right name, that the order of ties is the one under *A delay's reasons*, and that a trace never panics.
 
-**The page can only change the ramp through a `Shift`** (shift.stet, history.stet, course.stet). It's proved that:
+**Replaying a shift's orders gives the same shift** (shift.stet, history.stet, course.stet). It's proved that:
 - Every minute that a shift has kept, and every minute of its forecast, follows from the one before by the rules above for work and driving.
 - Until the last aircraft has left, an order does just what it says, and is recorded exactly when it changes something. *Send all* gives just the recommended orders.
-- A tick is one minute, with just the surprises that are due. At three hours, the relief finishes the shift by the recommendations.
-- The ramp at every minute follows from the scenario and the recorded orders alone. So replaying them, as a reload does, gives the same ramp and the same past.
+- Each minute brings just the surprises that are due. At three hours, the relief finishes the shift by the recommendations.
+- The ramp at every minute follows from the timetable, its surprises and the recorded orders alone. So replaying them, as a reload does, gives the same ramp and the same past.
 - Undo replays all but the last order, and going back replays those from before the chosen minute. Neither changes an earlier minute.
 
 That a replay records the same list of orders again is only tested.
 
-**Also only tested:** what any other move would save, the delay to beat, that every shift comes to an end, writing and reading the saved text, that each control gives the order that it names, and all that the page shows. Page tests read back the cards, the map, the charts, the trace and the debrief, and one works a whole shift beside the rules. The recommendations, the suggestion and the reasons are also compared with plain models, on generated shifts. That 10× keeps its pace was measured by hand in Chromium.
+**Also only tested:** what any other move would save, the delay to beat, that every shift comes to an end, and writing and reading the saved text. Page tests read back the cards, the map, the charts, the trace, the board and the debrief. One checks that the board fits at 1440 px, and one works a whole shift beside the rules. The recommendations, the suggestion and the reasons are also compared with plain models, on generated shifts. That 10× keeps its pace was measured by hand in Chromium.
 
 ## The code
 
