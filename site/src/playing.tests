@@ -38,8 +38,13 @@ pub fn redirect_a_fueler_by_hand(tab: BrowserTab) {
 // Opens the page on a shift that has been worked this far.
 pub fn open_shift(id: ScenarioId, saved: Shift) -> BrowserTab {
   tab = open_blank_tab()
+  load_shift(tab, id, saved)
+  tab
+}
+
+// The same, in a tab that hasn't been worked in.
+pub fn load_shift(tab: BrowserTab, id: ScenarioId, saved: Shift) {
   fields = `"id": ` + json.encode(id) + `, "orders": ` + json.encode(saved.orders)
   tab.store(:local, "ramp-progress", "\{{fields}, \"minute\": {saved.ramp.now}}")
   tab.visit("/")
-  tab
 }
