@@ -26,6 +26,12 @@ Press `?` for help and the keys. A key that's held acts once, except the one tha
 
 Undo has no redo, *Work it again* drops the finished shift without asking, and only the shift that changed last outlasts its tab.
 
+## On a phone
+
+- From 320 px up, with touch or without, the page never scrolls sideways. The map and the board may scroll within their panels.
+- Every control in the top bar and every warning is wholly on the screen, and none covers another. On a touch screen the bar's buttons keep their full height, and are at least 30 px wide.
+- The title and the score scroll away, and the clock and its controls stay. Below 360 px, *Play* has no icon.
+
 ## Looking ahead
 
 - A task that isn't ready is **coming up** if it's known to be ready within 5 minutes. That's an unloading or a fueling whose aircraft arrives by then, or a pushback when every other unfinished task of its flight is at work and ends by then. A task counts as at work if following the recommendations would put it to work this minute.
@@ -111,7 +117,7 @@ It's only tested that each kind has the right name, that the order of ties is th
 
 That a replay records the same list of orders again is only tested.
 
-**Also only tested:** what any other move would save, the delay to beat, that every shift comes to an end, and writing and reading the saved text. Page tests read back the cards, the map, the charts, the trace, the board and the debrief. One checks that the board fits at 1440 px, and one works a whole shift beside the rules. The recommendations, the suggestion and the reasons are also compared with plain models, on generated shifts. That 10× keeps its pace was measured by hand in Chromium.
+**Also only tested:** what any other move would save, the delay to beat, that every shift comes to an end, and writing and reading the saved text. Page tests read back the cards, the map, the charts, the trace, the board and the debrief. One checks that the board fits at 1440 px, and one works a whole shift beside the rules. Others check that the page fits at 40 widths from 320 to 1920 px, with an emulated touch screen and without. No real phone has been tried. The recommendations, the suggestion and the reasons are also compared with plain models, on generated shifts. That 10× keeps its pace was measured by hand in Chromium.
 
 ## The code
 

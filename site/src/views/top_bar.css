@@ -44,18 +44,35 @@ dd { margin: 0; color: var(--foreground); font-size: 1.25rem; font-weight: 700; 
 
 /* On a phone the title and the score scroll away, and the clock's controls stay. */
 @media (max-width: 640px) {
-  header { top: -80px; }
+  header { --title-height: 32px; top: calc(-48px - var(--title-height)); }
   .title, .controls { width: 100%; gap: 6px; }
   .shift-name { margin-left: auto; }
   h1 { font-size: 1.05rem; }
-  .state { position: absolute; right: 0; bottom: 56px; }
+  .state { position: absolute; top: calc(24px + var(--title-height)); right: 0; width: auto; }
   .clock { margin-right: auto; font-size: 1.45rem; }
   .play { min-width: 5.6em; }
   .controls button { padding-inline: 7px; }
+
+  /* If a phone's font is too wide for one row, the controls take a second. */
+  .controls { flex-wrap: wrap; }
 }
 
-@media (max-width: 389px) {
+@media (max-width: 640px) and (pointer: coarse) { header { --title-height: 44px; } }
+
+/* A touch screen's text is larger, so it runs out of room sooner. The controls share what there is. */
+@media (width < 390px), (width < 440px) and (pointer: coarse) {
+  header { font-size: 14px; }
   .title, .controls { gap: 4px; }
+  h1 { min-width: 0; overflow-x: clip; margin-right: 0; line-height: 16px; white-space: normal; }
+  .score { gap: 12px; }
   .clock { font-size: 1.25rem; }
-  .controls button { min-width: 0; padding-inline: 5px; }
+  .controls :is(button, .segmented) { flex: auto; }
+  .controls button { width: auto; min-width: 30px; padding-inline: 3px; }
+  .controls .play { flex-basis: 5.3em; min-width: fit-content; }
+}
+
+@media (width < 360px) {
+  .controls { gap: 3px; }
+  .controls .play { flex-basis: 3.5em; }
+  .play :global(svg) { display: none; }
 }
