@@ -95,6 +95,47 @@ test "the clock waits for a suggestion that comes of sending what an order left 
   expect shown(tab) == ["Waiting for you", "18:54", "saves 12 min"]
 }
 
+fn step_without_asking(id: ScenarioId, time: Str) -> BrowserTab {
+  tab = open_shift(id, followed_to(id, 0))
+  tab.click("Send without asking")
+  step_to(tab, time)
+  tab
+}
+
+test "+1 min stops for a suggestion that comes of its own sending, and the next press goes on" {
+  tab = step_without_asking(:evening, "18:54")
+  tab.click("Fueler 1")
+  tab.click("Call it off")
+  expect shown(tab) == ["Paused", "18:54"]
+  tab.click("+1 min")
+  expect shown(tab) == ["Paused", "18:54", "saves 12 min"]
+  expect tab.texts(css("#suggested-move"))
+    == ["Move Fueler 1 from fueling KV 476 to fueling TN 740."]
+  tab.click("+1 min")
+  expect shown(tab) == ["Paused", "18:55", "saves 8 min"]
+}
+
+test "the key for +1 min stops too, for a suggestion that an undo took away" {
+  tab = step_without_asking(:midday, "12:43")
+  tab.click("Undo")
+  expect tab.is_visible("Send Loader 1 to AU 452") and shown(tab) == ["Paused", "12:43"]
+  tab.press("n")
+  expect shown(tab) == ["Paused", "12:43", "saves 27 min"]
+  expect tab.texts(css("#suggested-move"))
+    == ["Move Loader 1 from loading AU 452 to loading AU 609."]
+  tab.press("n")
+  expect tab.texts(css(".clock")) == ["12:44"]
+}
+
+test "+1 min doesn't stop for a suggestion that was already on show" {
+  tab = step_without_asking(:morning, "06:21")
+  tab.click("Undo")
+  expect tab.is_visible("Send Loader 1 to AU 317")
+  expect tab.has_text(css("#suggested-move"), "Move Fueler 2")
+  tab.click("+1 min")
+  expect tab.texts(css(".clock")) == ["06:22"]
+}
+
 // The shift's delay if each suggestion is taken as it appears, and how many there were.
 fn taking_each(id: ScenarioId) -> (Text, Int) {
   tab = play(id)
