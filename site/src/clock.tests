@@ -1,7 +1,11 @@
+import json { Json }
 import test_tabs { BrowserTab, css, open_tab, wait }
 import ./playing { open_shift, step_to }
 import ./rules/helpers { followed_to }
-import ./rules/scenario { ScenarioId }
+import ./rules/ramp { Ramp }
+import ./rules/scenario { ScenarioId, scenario }
+import ./rules/shift { Order, replay }
+import ./rules/suggestion { suggest }
 
 with test_tabs
 
@@ -136,6 +140,20 @@ test "+1 min doesn't stop for a suggestion that was already on show" {
   expect tab.texts(css(".clock")) == ["06:22"]
 }
 
+test "a picked vehicle is put down when Send all brings a suggestion, which it would hide" {
+  tab = open_shift(:evening, followed_to(:evening, 24))
+  for key in ["6", "a"] { tab.press(key) }
+  expect shown(tab) == ["Paused", "18:54", "saves 12 min"]
+  tab.press("n")
+  expect tab.texts(css(".clock")) == ["18:55"]
+}
+
+test "a vehicle stays picked when Send all brings no new suggestion" {
+  tab = open_shift(:morning, followed_to(:morning, each(0, 21)))
+  for key in ["6", "a"] { tab.press(key) }
+  expect tab.is_visible("Redirect Tug 2")
+}
+
 // The shift's delay if each suggestion is taken as it appears, and how many there were.
 fn taking_each(id: ScenarioId) -> (Text, Int) {
   tab = play(id)
@@ -153,4 +171,79 @@ test "taking each suggestion beats the console" {
   set_time_limit(120s)
   (id, delay, taken) = each((ScenarioId.morning, "4", 2), (:midday, "31", 2), (:evening, "52", 1))
   expect taking_each(id) == ("{delay}", taken)
+}
+
+data Saved { id: ScenarioId, orders: List<Order>, minute: Int }
+Saved is Json
+
+fn saved_by(tab: BrowserTab) -> Saved {
+  json.decode<Saved>(tab.stored(:local, "ramp-progress") else panic("nothing is saved"))
+}
+
+// The suggestion that's on show, without the task that its vehicle would leave.
+fn on_show(tab: BrowserTab) -> List<Text> {
+  tab.texts(css("#suggested-move")).map(line => {
+    "{line.cut_text(" from ").0} to {line.cut_text(" to ").1 else ""}"
+  })
+}
+
+fn suggested_at(ramp: Ramp) -> Text? {
+  redirect = (try suggest(ramp)).redirect
+  code = ramp.turn(redirect.to.stand).flight.code
+  "Move {redirect.unit.label} to {redirect.to.task.label.lower_ascii()} {code}."
+}
+
+type Control = step | play | send_all | pick | not_now | undo
+
+fn work(tab: BrowserTab, control: Control) {
+  match control {
+    :step => tab.press("n")
+    :play => {
+      tab.press("p")
+      wait(1600ms)
+      tab.press("p")
+    }
+    :send_all => tab.press("a")
+    :pick => tab.press("6")
+    :not_now => if tab.is_visible("Not now") and tab.is_enabled("Not now") { tab.click("Not now") }
+    :undo => tab.press("u")
+  }
+}
+
+// Minutes at which sending what's recommended brings a suggestion, leaves one, or changes one.
+table Moment | id: ScenarioId | minute: Int {
+  brings     | :evening       | 24
+  leaves     | :morning       | 21
+  changes    | :numbered(3)   | 31
+}
+
+test "whatever is pressed, the clock leaves no suggestion unseen, and +1 min only stops for a new one" {
+  set_time_limit(10m)
+  (moment, sends_itself) = (each(Moment.all), each(true, false))
+  start = followed_to(moment.id, moment.minute)
+  tab = open_shift(moment.id, start)
+  if sends_itself {
+    tab.click("Send without asking")
+    while saved_by(tab).orders != start.orders { tab.click("Undo") }
+  }
+
+  var seen = List<Text>(), last_shown = List<Text>()
+  for control in [each(Control.all), each(Control.all), :step] {
+    minute = saved_by(tab).minute
+    seen += on_show(tab)
+
+    // Picking a vehicle hides the panel, which doesn't make its suggestion new.
+    if tab.is_visible("Recommended moves") { last_shown = on_show(tab) }
+    work(tab, control)
+    after = saved_by(tab)
+    if after.minute > minute {
+      expect after.minute == minute + 1
+      passed = replay(scenario(after.id), after.orders, minute).ramp
+      if suggested_at(passed) is some(suggestion) { expect seen.has(suggestion) }
+    } else if control == :step {
+      expect sends_itself and not on_show(tab).is_empty() and on_show(tab) != last_shown
+    }
+
+    if after.minute != minute { seen.clear() }
+  }
 }
