@@ -39,6 +39,8 @@ Undo has no redo, *Work it again* drops the finished shift without asking, and o
 - A vehicle that was sent ahead keeps that job, whatever happens to the flight, and counts as busy in a trace.
 - For each kind of vehicle with none free, the console tries moving each one that has a job to each ready task of that kind that has no vehicle. It **suggests** the move that saves most, if that's 3 minutes or more. A tie goes to the vehicle that's higher in the equipment list, and then to the lower stand. A vehicle that's recommended is free until it's sent, so a suggestion for its kind only comes after that.
 - *Send all*, *Send without asking*, the estimates, the delay to beat and the relief never take a suggestion.
+- Neither *Play* nor *+1 min* goes on to the next minute while there's a suggestion that hasn't been on show. With *Send without asking* on, *+1 min* first sends what's recommended. If that brings a new suggestion, for another vehicle or another task, the clock stays on that minute, paused, and the next press goes on. Nothing else stops *+1 min*.
+- A picked vehicle's choices hide the suggestion. So if the key for *Send all* brings a new one, it also puts the vehicle down.
 - *Not now* puts off all that the panel shows. A recommendation to send ahead is asked about again when its task becomes ready. A suggestion stays put off for as long as that vehicle and that task go on being suggested, and you can still take it. One that goes and comes back is new, and so is any after Undo.
 - Best results from before the console looked ahead are kept, even those that no longer beat it. A saved shift opens with its orders as they were given, though one that the relief finished may now end differently.
 
@@ -94,7 +96,7 @@ The proofs don't say how other ties go, as between two vehicles that are equally
 - Taking it changes no other vehicle's job, and lowers the expected delay by just the saving. Picking the vehicle gives the same saving.
 - It lists just the flights whose estimates would change, in stand order, each with its minutes before and after.
 
-These proofs take the expected delays as given. That they're read from the end of the forecast, and so match the estimates on the cards, is only tested. So is when the clock waits, and what *Not now* puts off.
+These proofs take the expected delays as given. That they're read from the end of the forecast, and so match the estimates on the cards, is only tested. So is when the clock waits, that it passes no suggestion unseen, and what *Not now* puts off.
 
 **The minutes attributed to causes add up to the flight's delay** (trace.stet, blame.stet, activity.stet). It's proved that:
 - A flight's delay is the minutes from when it was due out to the end of its pushback, or 0 if it wasn't late. The causes add up to that.

@@ -74,11 +74,22 @@ pub fn reset() {
   @put_off_suggestion = none
 }
 
+fn has_new_suggestion(before: Move?) -> Bool { @suggested is not none and @suggested != before }
+
+// A picked vehicle's choices hide the suggestion, so it's put down if there's a new one to see.
+pub fn send_all() {
+  before = copy @suggested
+  console.follow_advice()
+  if has_new_suggestion(before) { picking.cancel() }
+}
+
+// If sending brings a new suggestion, the minute waits for the next press, so that it's seen.
 pub fn step() {
   @is_playing = false
   picking.cancel()
+  before = copy @suggested
   send_if_automatic()
-  pass_minute()
+  if not has_new_suggestion(before) { pass_minute() }
 }
 
 pub fn set_automatic(is_on: Bool) {

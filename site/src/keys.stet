@@ -31,7 +31,7 @@ pub fn press(event: KeyEvent) {
   match shortcut {
     :play => clock.toggle()
     :step => clock.step()
-    :send_all => console.follow_advice()
+    :send_all => clock.send_all()
     :undo => session.undo()
     :pick(unit) => picking.toggle(unit)
     :cancel => picking.cancel()

@@ -53,7 +53,7 @@ view Advice() {
   if console.suggestion is some(suggestion) { <SuggestedRedirect suggestion={suggestion}/> }
   <div class="answers">
     if @has_moves {
-      <button class="primary" on.click={console.follow_advice()}>"Send all"</button>
+      <button class="primary" on.click={clock.send_all()}>"Send all"</button>
     }
     <button disabled={not clock.is_asking} on.click={clock.put_off_advice()}>"Not now"</button>
   </div>
