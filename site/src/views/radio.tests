@@ -1,4 +1,4 @@
-import test_tabs { css, open_tab, wait }
+import test_tabs { BrowserTab, css, open_tab, wait }
 import ../playing { open_shift, step_to }
 import ../rules/scenario { ScenarioId, scenario }
 import ../rules/shift { Shift }
@@ -74,6 +74,39 @@ test "a warning outlasts a pause, and goes after four seconds" {
   expect tab.texts(css(".toast span")) == ["Fueler 1 is broken for 12 min."]
   wait(300ms)
   expect tab.count(css(".toast")) == 0
+}
+
+const fueler_is_broken = "Fueler 1 is broken for 12 min."
+
+fn warnings(tab: BrowserTab) -> List<Text> { tab.texts(css(".toast span")) }
+
+fn open_breakdown() -> BrowserTab {
+  tab = open_tab("/")
+  tab.click("Send without asking")
+  step_to(tab, "06:17")
+  expect warnings(tab) == [fueler_is_broken]
+  tab
+}
+
+test "starting another shift takes down a warning" {
+  tab = open_breakdown()
+  tab.click("Change shift")
+  tab.click("Start Midday crush")
+  expect warnings(tab) == []
+}
+
+test "going back takes down a warning" {
+  tab = open_breakdown()
+  for control in ["Trace KV 562", "Try again from 06:01", "Go back"] { tab.click(control) }
+  expect tab.texts(css(".clock")) == ["06:01"] and warnings(tab) == []
+}
+
+test "Undo takes down a warning, and the surprise warns once more when it comes again" {
+  tab = open_breakdown()
+  tab.click("Undo")
+  expect tab.texts(css(".clock")) == ["06:16"] and warnings(tab) == []
+  tab.click("+1 min")
+  expect warnings(tab) == [fueler_is_broken]
 }
 
 test "a warning shows just its words and a way to dismiss it" {
