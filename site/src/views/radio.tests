@@ -1,7 +1,8 @@
 import test_tabs { BrowserTab, css, open_tab, wait }
 import ../playing { open_shift, step_to }
+import ../rules/helpers { followed_to }
 import ../rules/scenario { ScenarioId, scenario }
-import ../rules/shift { Shift }
+import ../rules/shift { Shift, replay }
 
 with test_tabs
 
@@ -107,6 +108,52 @@ test "Undo takes down a warning, and the surprise warns once more when it comes 
   expect tab.texts(css(".clock")) == ["06:16"] and warnings(tab) == []
   tab.click("+1 min")
   expect warnings(tab) == [fueler_is_broken]
+}
+
+// `waited` is a flight that has had to wait by then, so there's a minute to go back to.
+table Trouble  | id: ScenarioId | minute: Int | waited: Str {
+  breakdown    | :morning       | 17          | "KV 562"
+  late_arrival | :evening       | 8           | "KV 476"
+  two_at_once  | :numbered(6)   | 19          | "AU 274"
+  relief       | :morning       | 180         | "KV 562"
+}
+
+// The page in the minute that brings this trouble, with a move to undo, and failing to save.
+fn open_trouble(trouble: Trouble) -> BrowserTab {
+  orders = followed_to(trouble.id, 1).orders
+  tab = open_shift(trouble.id, replay(scenario(trouble.id), orders, trouble.minute - 1))
+  tab.set_storage_full(true)
+  tab.press("n")
+  tab
+}
+
+// Presses, and whether they leave the shift where it was.
+fn things_to_do(trouble: Trouble) -> List<(List<Text>, Bool)> {
+  try_again = css(".waits li:first-child button")
+  anytime: List<(List<Text>, Bool)> = [
+    (["Undo"], false),
+    (["Change shift", "Start Morning wave"], false),
+    (["Change shift", "Start Evening storm"], false),
+    (["Change shift", "Start"], false),
+    (["Change shift", "Close"], true),
+    (["Trace {trouble.waited}", try_again, "Go back"], false),
+    (["Trace {trouble.waited}", try_again, "Cancel"], true),
+  ]
+
+  if trouble == :relief { return anytime + [(["Work it again"], false)] }
+  anytime + [(["Tug 2", "Break it for 10 min"], true)]
+}
+
+test "any warning goes at once when its shift is left or wound back, and stays if it isn't" {
+  set_time_limit(120s)
+  trouble = each(Trouble.all)
+  (presses, stays) = each(things_to_do(trouble))
+  tab = open_trouble(trouble)
+  before = warnings(tab)
+  expect not before.is_empty()
+  for control in presses { tab.click(control) }
+  expect warnings(tab) == if stays { before } else { [] }
+  expect tab.is_visible("Your changes couldn't be saved on this device.")
 }
 
 test "a warning shows just its words and a way to dismiss it" {
