@@ -19,7 +19,7 @@ It's a web page with no server, written in Stet. Stet's pages are experimental, 
 - **Pick a vehicle,** on the map or in the list, to redirect it or send it ahead. Each stand shows what that would save or cost. You can also break it, to see what happens.
 - **Choose a flight** to see the waits behind its delay, and go back to try one again. A wait that's under way says how much of it has passed, as in "has waited 5 of 12 min".
 - **Open Departures** to see why each flight is late. The board's last column, *Reasons*, has what to tell the airline, as in "Equipment busy 7, Driving over 3".
-- **Watch for warnings** of breakdowns and late arrivals. When a minute brings any, they replace those from earlier minutes. The radio keeps them all.
+- **Watch for warnings** of breakdowns and late arrivals. When a minute brings any, they replace those from earlier minutes. The radio keeps them all. Starting a shift, working it again, Undo and going back take them down at once, and a surprise that comes again warns again.
 - **Beat the console,** which is the delay that comes of following every recommendation and taking no suggestion. There are three named shifts and 9,999 numbered ones.
 
 Press `?` for help and the keys. A key that's held acts once, except the one that goes on a minute. The shift and your best results are kept in the browser. A tab that you've worked in keeps its own shift through a reload, and a new tab opens the one that changed last. A reload comes back paused, at 1×, and asking before it sends.
@@ -119,7 +119,7 @@ It's only tested that each kind has the right name, that the order of ties is th
 
 That a replay records the same list of orders again is only tested.
 
-**Also only tested:** what any other move would save, the delay to beat, that every shift comes to an end, and writing and reading the saved text. Page tests read back the cards, the map, the charts, the trace, the board and the debrief. One checks that the board fits at 1440 px, and one works a whole shift beside the rules. Others check that the page fits at 40 widths from 320 to 1920 px, with an emulated touch screen and without. No real phone has been tried. The recommendations, the suggestion and the reasons are also compared with plain models, on generated shifts. That 10× keeps its pace was measured by hand in Chromium.
+**Also only tested:** what any other move would save, the delay to beat, that every shift comes to an end, and writing and reading the saved text. Page tests read back the cards, the map, the charts, the trace, the board, the warnings and the debrief. One checks that the board fits at 1440 px, and one works a whole shift beside the rules. Others check that the page fits at 40 widths from 320 to 1920 px, with an emulated touch screen and without. No real phone has been tried. The recommendations, the suggestion and the reasons are also compared with plain models, on generated shifts. That 10× keeps its pace was measured by hand in Chromium.
 
 ## The code
 

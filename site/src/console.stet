@@ -50,6 +50,8 @@ pub fn give(command: Command) { @shift.give(command) }
 pub fn follow_advice() { @shift.follow_advice() }
 
 pub fn load(which: ScenarioId, take next: Shift) {
+  // Any warnings are about the shift that this replaces.
+  warn.stop()
   @id = which
   @shift = next
 }
