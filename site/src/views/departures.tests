@@ -86,6 +86,28 @@ test "a third kind isn't named, but the cell still adds up to the delay" {
   expect reasons_for(tab, "MR 055") == "Breakdowns 10, Driving over 5, other 3"
 }
 
+test "a remainder of one minute is given too" {
+  tab = open_board(:evening, 11)
+  tab.click("Send all")
+  expect tab.texts(css(".clock, #flight-3 .outlook")) == ["18:41", "Est. 5 min late"]
+  expect reasons_for(tab, "MR 055") == "Driving over 2, Breakdowns 2, other 1"
+}
+
+fn minutes_in(cell: Str) -> Int {
+  cell.replace(",", "").words().list().filter_map(it => it.to_int()).sum()
+}
+
+test "at every minute of a shift, each flight's reasons add up to the delay beside them" {
+  set_time_limit(120s)
+  tab = open_board(each(ScenarioId.morning, :midday, :evening), 0)
+  tab.click("Send without asking")
+  while not tab.is_visible("Shift over") {
+    tab.press("n")
+    delays = tab.texts(css("tbody td:nth-last-child(2)"))
+    expect board(tab).map(row => "{minutes_in(row.1)}") == delays
+  }
+}
+
 // Both tugs stand by at flights that are left alone, while KV 476 is made ready and waits for one.
 fn open_long_reasons() -> BrowserTab {
   start: List<Step> = [
