@@ -8,10 +8,6 @@ It's a web page with no server, written in Stet. Stet's pages are experimental, 
     stet prove          # proves the claims
     stet test           # runs the tests, some of them in Chromium
 
-## A question for the owner
-
-**Is "other" right for a delay that has three or more kinds of cause?** The departure board may name only two, but the brief says that the minutes attributed to causes add up to the flight's delay. To keep both rules, the rest is given without naming a kind. So MR 055, which ends Evening storm 18 minutes late, reads "Breakdowns 10, Driving over 5, other 3".
-
 ## Using it
 
 - **Send** the recommended vehicles and press **Play**. Ready tasks get theirs first, and any that are left over are recommended to the tasks that are coming up. The clock waits whenever there's a new recommendation, unless you turn on *Send without asking*.
@@ -48,7 +44,7 @@ Undo has no redo, *Work it again* drops the finished shift without asking, and o
 
 - *Reasons* gives the kinds of cause that the flight's trace blames, under the debrief's names, each with its minutes. Waits of one kind count together, whatever their task or vehicle, and a kind that cost nothing is left out.
 - The costliest comes first. Ties go in this order: Equipment busy, Driving over, Left idle, Breakdowns, Late arrivals, Late cleaners, Tight timetable.
-- Only the two costliest are named, since the airlines' form has room for two delay codes. Any further minutes follow as "other", so the cell always adds up to the delay.
+- Only the two costliest are named, since the airlines' form has room for two delay codes. Any further minutes follow as "other", so the cell always adds up to the delay, as in "Breakdowns 10, Driving over 5, other 3".
 - A flight with no delay has an empty cell. One that hasn't left shows the reasons for its estimate, worked out afresh after every minute, order and Undo.
 - At 1440 px the whole board shows, with a line for each flight. In a narrower window it may scroll within its panel. On a phone each flight is a card, which has no *Reasons* line if it's on time.
 
@@ -108,7 +104,7 @@ These proofs take the expected delays as given. That they're read from the end o
 - The debrief puts each minute under its own kind of cause, and its totals add up to the shift's delay.
 - A flight's reasons name the two costliest kinds, or as many as cost anything if that's fewer, with the costliest first and ties in a fixed order. Each has exactly the minutes that the trace blames on that kind, and with "other" they add up to the delay. There are none exactly when there's no delay.
 
-It's only tested that each kind has the right name, that the order of ties is the one under *A delay's reasons*, and that a trace never panics.
+It's only tested that each kind has the right name, that the order of ties is the one under *A delay's reasons*, that the board's wording keeps every minute, and that a trace never panics.
 
 **Replaying a shift's orders gives the same shift** (shift.stet, history.stet, course.stet). It's proved that:
 - Every minute that a shift has kept, and every minute of its forecast, follows from the one before by the rules above for work and driving.
@@ -119,7 +115,7 @@ It's only tested that each kind has the right name, that the order of ties is th
 
 That a replay records the same list of orders again is only tested.
 
-**Also only tested:** what any other move would save, the delay to beat, that every shift comes to an end, and writing and reading the saved text. Page tests read back the cards, the map, the charts, the trace, the board, the warnings and the debrief. One checks that the board fits at 1440 px, and one works a whole shift beside the rules. Others check that the page fits at 40 widths from 320 to 1920 px, with an emulated touch screen and without. No real phone has been tried. The recommendations, the suggestion and the reasons are also compared with plain models, on generated shifts. That 10× keeps its pace was measured by hand in Chromium.
+**Also only tested:** what any other move would save, the delay to beat, that every shift comes to an end, and writing and reading the saved text. Page tests read back the cards, the map, the charts, the trace, the board, the warnings and the debrief. One checks that the board fits at 1440 px, and one works a whole shift beside the rules. Others check that the page fits at a range of widths from 320 to 1920 px, with an emulated touch screen and without. No real phone has been tried. The recommendations, the suggestion and the reasons are also compared with plain models, on generated shifts. That 10× keeps its pace was measured by hand in Chromium.
 
 ## The code
 
