@@ -9,6 +9,29 @@ import ./rules/suggestion { suggest }
 
 with test_tabs
 
+test "the clock runs at the chosen speed until it's paused" {
+  tab = open_tab("/")
+  tab.click("Send without asking")
+  tab.click("Play")
+  wait(3100ms)
+  expect tab.texts(css(".clock")) == ["06:02"]
+  tab.click("Pause")
+  wait(10s)
+  tab.click("10×")
+  tab.click("Play")
+  wait(1550ms)
+  expect tab.texts(css(".clock")) == ["06:12"]
+}
+
+test "stepping a minute stops the clock" {
+  tab = open_tab("/")
+  tab.click("Send all")
+  tab.click("Play")
+  tab.click("+1 min")
+  wait(10s)
+  expect tab.texts(css(".clock")) == ["06:01"] and tab.is_visible("Play")
+}
+
 // Plays a shift at 10× without asking, until the clock waits.
 fn play(id: ScenarioId) -> BrowserTab {
   tab = open_shift(id, followed_to(id, 0))

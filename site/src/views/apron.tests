@@ -36,3 +36,11 @@ test "an empty stand says when its aircraft really left" {
   expect tab.texts(css(".away-note"))
     == ["06:35", "06:57", "06:42", "06:44", "07:10", "07:12"].map(time => "left at {time}")
 }
+
+test "an empty stand counts down to its aircraft" {
+  tab = open_tab("/")
+  for _ in 0..6 { tab.click("+1 min") }
+  expect tab.texts(css(".away-code")) == ["TN 881", "MR 140", "TN 925"]
+  expect tab.texts(css(".away-note"))
+    == ["arrives in 8 min", "arrives in 26 min", "arrives in 20 min"]
+}

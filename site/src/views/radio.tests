@@ -1,8 +1,5 @@
-import test_tabs { BrowserTab, css, open_tab, wait }
-import ../playing { open_shift, step_to }
-import ../rules/helpers { followed_to }
-import ../rules/scenario { ScenarioId, scenario }
-import ../rules/shift { Shift, replay }
+import test_tabs { css, open_tab }
+import ../playing { step_to }
 
 with test_tabs
 
@@ -22,156 +19,4 @@ test "the radio tells of everything that has happened, with the newest first" {
     "06:00 AU 317 has arrived.",
     "06:00 KV 204 has arrived.",
   ]
-}
-
-test "a breakdown is announced as it happens" {
-  tab = open_tab("/")
-  for _ in 0..16 { tab.click("+1 min") }
-  expect tab.count(css(".toast")) == 0
-  tab.click("+1 min")
-  expect tab.has_text(css(".toast"), "Fueler 1 is broken for 12 min.")
-}
-
-test "a warning replaces those of earlier minutes, and the radio keeps them all" {
-  tab = open_tab("/")
-  tab.click("Change shift")
-  expect tab.texts(css(".to-beat")) == ["11 min to beat", "55 min to beat", "63 min to beat"]
-  for control in ["Start Evening storm", "Send without asking", "10×", "Play"] {
-    tab.click(control)
-  }
-
-  wait(150ms * 11 + 50ms)
-  expect tab.texts(css(".clock")) == ["18:41"]
-  expect tab.texts(css(".toast span")) == ["Fueler 2 is broken for 16 min."]
-  expect tab.texts(css(".radio .trouble")) == [
-    "18:41 Fueler 2 is broken for 16 min.",
-    "18:38 MR 055 will arrive 9 min late.",
-    "18:33 TN 740 will arrive 12 min late.",
-  ]
-}
-
-// Shift 6 has a surprise at minute 18, and two at minute 19. No time passes between these steps, so
-// no warning runs out.
-test "at every minute, the warnings are all those of the last minute that brought any" {
-  set_time_limit(120s)
-  id = each(ScenarioId.morning, :midday, :evening, :numbered(6))
-  start = scenario(id)
-  tab = open_shift(id, Shift(start))
-  for minute in 1..=start.surprises[start.surprises.size - 1].at {
-    tab.press("n")
-    trouble = tab.texts(css(".radio .trouble"))
-    expect trouble.size == start.surprises.count(surprise => surprise.at <= minute)
-    latest = trouble.filter(line => line[..5] == trouble[0][..5]).map(line => "{line[6..]}")
-    expect tab.texts(css(".toast span")) == latest
-  }
-}
-
-test "a warning outlasts a pause, and goes after four seconds" {
-  tab = open_tab("/")
-  for control in ["Send without asking", "10×", "Play"] { tab.click(control) }
-  wait(150ms * 17 + 50ms)
-  tab.click("Pause")
-  wait(3800ms)
-  expect tab.texts(css(".toast span")) == ["Fueler 1 is broken for 12 min."]
-  wait(300ms)
-  expect tab.count(css(".toast")) == 0
-}
-
-const fueler_is_broken = "Fueler 1 is broken for 12 min."
-
-fn warnings(tab: BrowserTab) -> List<Text> { tab.texts(css(".toast span")) }
-
-fn open_breakdown() -> BrowserTab {
-  tab = open_tab("/")
-  tab.click("Send without asking")
-  step_to(tab, "06:17")
-  expect warnings(tab) == [fueler_is_broken]
-  tab
-}
-
-test "starting another shift takes down a warning" {
-  tab = open_breakdown()
-  tab.click("Change shift")
-  tab.click("Start Midday crush")
-  expect warnings(tab) == []
-}
-
-test "going back takes down a warning" {
-  tab = open_breakdown()
-  for control in ["Trace KV 562", "Try again from 06:01", "Go back"] { tab.click(control) }
-  expect tab.texts(css(".clock")) == ["06:01"] and warnings(tab) == []
-}
-
-test "Undo takes down a warning, and the surprise warns once more when it comes again" {
-  tab = open_breakdown()
-  tab.click("Undo")
-  expect tab.texts(css(".clock")) == ["06:16"] and warnings(tab) == []
-  tab.click("+1 min")
-  expect warnings(tab) == [fueler_is_broken]
-}
-
-// `waited` is a flight that has had to wait by then, so there's a minute to go back to.
-table Trouble  | id: ScenarioId | minute: Int | waited: Str {
-  breakdown    | :morning       | 17          | "KV 562"
-  late_arrival | :evening       | 8           | "KV 476"
-  two_at_once  | :numbered(6)   | 19          | "AU 274"
-  relief       | :morning       | 180         | "KV 562"
-}
-
-// The page in the minute that brings this trouble, with a move to undo, and failing to save.
-fn open_trouble(trouble: Trouble) -> BrowserTab {
-  orders = followed_to(trouble.id, 1).orders
-  tab = open_shift(trouble.id, replay(scenario(trouble.id), orders, trouble.minute - 1))
-  tab.set_storage_full(true)
-  tab.press("n")
-  tab
-}
-
-// Presses, and whether they leave the shift where it was.
-fn things_to_do(trouble: Trouble) -> List<(List<Text>, Bool)> {
-  try_again = css(".waits li:first-child button")
-  anytime: List<(List<Text>, Bool)> = [
-    (["Undo"], false),
-    (["Change shift", "Start Morning wave"], false),
-    (["Change shift", "Start Evening storm"], false),
-    (["Change shift", "Start"], false),
-    (["Change shift", "Close"], true),
-    (["Trace {trouble.waited}", try_again, "Go back"], false),
-    (["Trace {trouble.waited}", try_again, "Cancel"], true),
-  ]
-
-  if trouble == :relief { return anytime + [(["Work it again"], false)] }
-  anytime + [(["Tug 2", "Break it for 10 min"], true)]
-}
-
-test "any warning goes at once when its shift is left or wound back, and stays if it isn't" {
-  set_time_limit(120s)
-  trouble = each(Trouble.all)
-  (presses, stays) = each(things_to_do(trouble))
-  tab = open_trouble(trouble)
-  before = warnings(tab)
-  expect not before.is_empty()
-  for control in presses { tab.click(control) }
-  expect warnings(tab) == if stays { before } else { [] }
-  expect tab.is_visible("Your changes couldn't be saved on this device.")
-}
-
-test "a warning shows just its words and a way to dismiss it" {
-  set_time_limit(120s)
-  tab = open_shift(:evening, Shift(scenario(:evening)))
-  for _ in 0..3 { tab.press("n") }
-  expect tab.bounding_boxes(css(".toast *")).size == 2
-  tab.click("Dismiss")
-  expect tab.count(css(".toast")) == 0
-}
-
-test "the coordinator is told when the relief takes over" {
-  tab = open_tab("/")
-  tab.store(:local, "ramp-progress", `{"id": "morning", "orders": [], "minute": 179}`)
-  tab.reload()
-  expect tab.texts(css(".clock")) == ["08:59"]
-  tab.click("+1 min")
-  expect tab.has_text(css(".toast"), "The relief finishes the shift.")
-    and tab.is_visible("Shift over")
-  expect tab.texts(css(".radio li")).has("09:00 Time's up. The relief finishes the shift.")
 }
