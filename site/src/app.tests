@@ -1,12 +1,11 @@
 import test_tabs { css, open_tab }
+import ./playing { open_at }
 
 with test_tabs
 
 test "nothing spills sideways, from a phone to a wide screen" {
   set_time_limit(120s)
-  tab = open_tab("/")
-  tab.click("Change shift")
-  tab.click("Start Evening storm")
+  tab = open_at(:evening, 0)
   for width in [360, 700, 1000, 1280, 1440] {
     tab.resize(width, 800)
     expect not tab.overflows_horizontally(css("html"))

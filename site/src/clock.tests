@@ -1,6 +1,5 @@
-import json { Json }
 import test_tabs { BrowserTab, css, open_tab, wait }
-import ./playing { open_shift, step_to }
+import ./playing { open_at, open_shift, play_without_asking, saved_by, send, step_without_asking }
 import ./rules/helpers { followed_to }
 import ./rules/ramp { Ramp }
 import ./rules/scenario { ScenarioId, scenario }
@@ -32,18 +31,12 @@ test "stepping a minute stops the clock" {
   expect tab.texts(css(".clock")) == ["06:01"] and tab.is_visible("Play")
 }
 
-// Plays a shift at 10× without asking, until the clock waits.
-fn play(id: ScenarioId) -> BrowserTab {
-  tab = open_shift(id, followed_to(id, 0))
-  for control in ["Send without asking", "10×", "Play"] { tab.click(control) }
-  wait(20s)
-  tab
-}
-
 fn shown(tab: BrowserTab) -> List<Text> { tab.texts(css(".state, .clock, .suggestion .saving")) }
 
 test "the clock waits for a suggestion though it sends without asking, and goes on once it's taken" {
-  tab = play(:evening)
+  tab = open_at(:evening, 0)
+  play_without_asking(tab)
+  wait(20s)
   expect shown(tab) == ["Waiting for you", "18:41", "saves 9 min"]
   expect tab.texts(css(".score dd"))[0] == "47 min"
   tab.click("Redirect")
@@ -52,7 +45,9 @@ test "the clock waits for a suggestion though it sends without asking, and goes 
 }
 
 test "a suggestion that's put off stays on show, and the clock next waits for another" {
-  tab = play(:morning)
+  tab = open_at(:morning, 0)
+  play_without_asking(tab)
+  wait(20s)
   expect shown(tab) == ["Waiting for you", "06:17", "saves 4 min"]
   tab.click("Not now")
   wait(150ms * 6 + 50ms)
@@ -66,20 +61,19 @@ test "a suggestion that's put off stays on show, and the clock next waits for an
 }
 
 test "a suggestion that was put off can still be taken" {
-  tab = play(:morning)
+  tab = open_at(:morning, 0)
+  play_without_asking(tab)
+  wait(20s)
   tab.click("Not now")
   wait(150ms * 3 + 50ms)
   tab.click("Redirect")
   expect tab.texts(css(".clock, #duty-fueler_2")) == ["06:20", "Driving to KV 562, 1 min"]
 }
 
-fn send(tab: BrowserTab, unit: Str, code: Str) {
-  tab.click(unit)
-  tab.click("Send {unit} to {code}")
-}
-
 test "a suggestion stays put off through an order that leaves it, and not if it goes and comes back" {
-  tab = play(:morning)
+  tab = open_at(:morning, 0)
+  play_without_asking(tab)
+  wait(20s)
   tab.click("Not now")
   send(tab, "Tug 2", "KV 562")
   expect shown(tab) == ["Running", "06:17", "saves 4 min"]
@@ -91,7 +85,9 @@ test "a suggestion stays put off through an order that leaves it, and not if it 
 
 // At 12:36 and for the next six minutes, it's Loader 1 to TN 106. At 12:43 it's to AU 609.
 test "the clock waits again when the same vehicle is suggested for another task" {
-  tab = play(:midday)
+  tab = open_at(:midday, 0)
+  play_without_asking(tab)
+  wait(20s)
   expect shown(tab) == ["Waiting for you", "12:36", "saves 22 min"]
   tab.click("Not now")
   wait(20s)
@@ -99,7 +95,7 @@ test "the clock waits again when the same vehicle is suggested for another task"
 }
 
 test "Not now puts off a suggestion along with the recommendations, until an undo" {
-  tab = open_shift(:morning, followed_to(:morning, 21))
+  tab = open_at(:morning, 21)
   tab.click("Play")
   tab.click("Not now")
   expect shown(tab) == ["Running", "06:21", "saves 4 min"] and tab.count(css(".moves li")) > 0
@@ -112,7 +108,7 @@ test "Not now puts off a suggestion along with the recommendations, until an und
 
 // At 18:54 Fueler 1 is freed, and there's only a suggestion once it has been sent on.
 test "the clock waits for a suggestion that comes of sending what an order left recommended" {
-  tab = open_shift(:evening, followed_to(:evening, 24))
+  tab = open_at(:evening, 24)
   tab.click("Send without asking")
   tab.click("Fueler 1")
   tab.click("Call it off")
@@ -122,15 +118,9 @@ test "the clock waits for a suggestion that comes of sending what an order left 
   expect shown(tab) == ["Waiting for you", "18:54", "saves 12 min"]
 }
 
-fn step_without_asking(id: ScenarioId, time: Str) -> BrowserTab {
-  tab = open_shift(id, followed_to(id, 0))
-  tab.click("Send without asking")
-  step_to(tab, time)
-  tab
-}
-
 test "+1 min stops for a suggestion that comes of its own sending, and the next press goes on" {
-  tab = step_without_asking(:evening, "18:54")
+  tab = open_at(:evening, 0)
+  step_without_asking(tab, "18:54")
   tab.click("Fueler 1")
   tab.click("Call it off")
   expect shown(tab) == ["Paused", "18:54"]
@@ -143,7 +133,8 @@ test "+1 min stops for a suggestion that comes of its own sending, and the next 
 }
 
 test "the key for +1 min stops too, for a suggestion that an undo took away" {
-  tab = step_without_asking(:midday, "12:43")
+  tab = open_at(:midday, 0)
+  step_without_asking(tab, "12:43")
   tab.click("Undo")
   expect tab.is_visible("Send Loader 1 to AU 452") and shown(tab) == ["Paused", "12:43"]
   tab.press("n")
@@ -155,7 +146,8 @@ test "the key for +1 min stops too, for a suggestion that an undo took away" {
 }
 
 test "+1 min doesn't stop for a suggestion that was already on show" {
-  tab = step_without_asking(:morning, "06:21")
+  tab = open_at(:morning, 0)
+  step_without_asking(tab, "06:21")
   tab.click("Undo")
   expect tab.is_visible("Send Loader 1 to AU 317")
   expect tab.has_text(css("#suggested-move"), "Move Fueler 2")
@@ -164,7 +156,7 @@ test "+1 min doesn't stop for a suggestion that was already on show" {
 }
 
 test "a picked vehicle is put down when Send all brings a suggestion, which it would hide" {
-  tab = open_shift(:evening, followed_to(:evening, 24))
+  tab = open_at(:evening, 24)
   for key in ["6", "a"] { tab.press(key) }
   expect shown(tab) == ["Paused", "18:54", "saves 12 min"]
   tab.press("n")
@@ -172,14 +164,16 @@ test "a picked vehicle is put down when Send all brings a suggestion, which it w
 }
 
 test "a vehicle stays picked when Send all brings no new suggestion" {
-  tab = open_shift(:morning, followed_to(:morning, each(0, 21)))
+  tab = open_at(:morning, each(0, 21))
   for key in ["6", "a"] { tab.press(key) }
   expect tab.is_visible("Redirect Tug 2")
 }
 
 // The shift's delay if each suggestion is taken as it appears, and how many there were.
 fn taking_each(id: ScenarioId) -> (Text, Int) {
-  tab = play(id)
+  tab = open_at(id, 0)
+  play_without_asking(tab)
+  wait(20s)
   var taken = 0
   while tab.is_visible("Waiting for you") {
     tab.click("Redirect")
@@ -194,13 +188,6 @@ test "taking each suggestion beats the console" {
   set_time_limit(120s)
   (id, delay, taken) = each((ScenarioId.morning, "4", 2), (:midday, "31", 2), (:evening, "52", 1))
   expect taking_each(id) == ("{delay}", taken)
-}
-
-data Saved { id: ScenarioId, orders: List<Order>, minute: Int }
-Saved is Json
-
-fn saved_by(tab: BrowserTab) -> Saved {
-  json.decode<Saved>(tab.stored(:local, "ramp-progress") else panic("nothing is saved"))
 }
 
 // The suggestion that's on show, without the task that its vehicle would leave.

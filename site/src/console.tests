@@ -1,5 +1,5 @@
 import test_tabs { BrowserTab, css, open_tab }
-import ./playing { open_shift }
+import ./playing { open_shift, send }
 import ./rules/helpers { Step, worked }
 import ./rules/vehicle { Stand, Unit }
 
@@ -18,8 +18,7 @@ test "the page keeps step with the rules through a whole shift, with every kind 
   while not expected.ramp.is_over() {
     match expected.ramp.now {
       3 => {
-        tab.click("Tug 2")
-        tab.click("Send Tug 2 to KV 204")
+        send(tab, "Tug 2", "KV 204")
         expected.give(:send(:tug_2, 0))
       }
       5 => {

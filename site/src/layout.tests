@@ -1,6 +1,6 @@
 // That the page fits the screen, with touch and without.
 import test_tabs { BoundingBox, BrowserTab, css, open_blank_tab }
-import ./playing { finish, load_shift }
+import ./playing { change_shift, finish, load_shift }
 import ./rules/helpers { followed_to }
 import ./rules/scenario { ScenarioId, scenario }
 import ./rules/shift { replay }
@@ -37,16 +37,12 @@ fn phones_too_narrow(tab: BrowserTab) -> List<Int> {
 test "each shift's first screen fits a phone" {
   set_time_limit(120s)
   tab = open_screen(390, each(true, false))
-  for title in ["Morning wave", "Midday crush", "Evening storm"] {
-    tab.click("Change shift")
-    tab.click("Start {title}")
+  for id in [ScenarioId.morning, :midday, :evening, :numbered(9999)] {
+    change_shift(tab, id)
     expect phones_too_narrow(tab) == []
   }
 
-  tab.click("Change shift")
-  tab.type("Or any shift from 1 to 9999", "9999")
-  tab.click("Start")
-  expect tab.texts(css(".shift-name")) == ["Shift 9999"] and phones_too_narrow(tab) == []
+  expect tab.texts(css(".shift-name")) == ["Shift 9999"]
 }
 
 test "the page fits a phone while the clock waits, and at the end with Departures open" {
@@ -87,7 +83,7 @@ fn many_widths() -> List<Int> {
 // The times at which the top bar is fullest, or the warnings take the most room.
 type Occasion = first_screen | waiting | two_warnings | relieved | unsaved
 
-fn open_at(occasion: Occasion, has_touch: Bool) -> BrowserTab {
+fn open_occasion(occasion: Occasion, has_touch: Bool) -> BrowserTab {
   tab = open_screen(1280, has_touch)
   match occasion {
     :first_screen => {}
@@ -121,7 +117,7 @@ const bar = ".console > header"
 
 test "at any width, the top bar and the warnings are all on the screen, and nothing overlaps" {
   set_time_limit(5m)
-  tab = open_at(each(Occasion.all), each(true, false))
+  tab = open_occasion(each(Occasion.all), each(true, false))
   for width in many_widths() {
     tab.resize(width, screen_height)
 

@@ -1,16 +1,16 @@
 import test_tabs { BrowserTab, css, open_blank_tab, open_tab, wait }
-import ./playing { finish, put_off_until_over, redirect_a_fueler_by_hand }
+import ./playing {
+  change_shift, finish, play_without_asking, put_off_until_over, redirect_a_fueler_by_hand, send,
+}
 
 with test_tabs
 
 test "a reload comes back to the same minute of the same shift" {
   tab = open_tab("/")
-  tab.click("Change shift")
-  tab.click("Start Midday crush")
+  change_shift(tab, :midday)
   tab.click("Send all")
   for _ in 0..8 { tab.click("+1 min") }
-  tab.click("Tug 2")
-  tab.click("Send Tug 2 to AU 452")
+  send(tab, "Tug 2", "AU 452")
   tab.reload()
   expect tab.texts(css(".clock")) == ["12:23"]
   expect tab.texts(css(".duty"))[5] == "Driving to AU 452, 3 min"
@@ -18,7 +18,7 @@ test "a reload comes back to the same minute of the same shift" {
 
 test "a reload comes back paused, at 1×, and asking before it sends" {
   tab = open_tab("/")
-  for control in ["Send without asking", "10×", "Play"] { tab.click(control) }
+  play_without_asking(tab)
   wait(500ms)
   tab.reload()
   wait(5s)
@@ -52,8 +52,7 @@ test "two tabs each keep to their own shift" {
   (first, second) = (open_tab("/"), open_tab("/"))
   first.click("Send all")
   first.click("Play")
-  second.click("Change shift")
-  second.click("Start Evening storm")
+  change_shift(second, :evening)
   second.click("Send all")
   second.click("Play")
   wait(4600ms)
@@ -65,8 +64,7 @@ test "a tab that's reloaded keeps its shift, though another tab has changed sinc
   first.click("Send all")
   for _ in 0..5 { first.click("+1 min") }
   second = open_tab("/")
-  second.click("Change shift")
-  second.click("Start Evening storm")
+  change_shift(second, :evening)
   first.reload()
   expect first.texts(css(".shift-name, .clock")) == ["Morning wave", "06:05"]
 }
@@ -86,8 +84,7 @@ test "no reload changes a tab that has been worked in, and a new tab opens the l
   set_time_limit(5m)
   tabs = [open_tab("/"), open_tab("/")]
   tabs[0].press("n")
-  tabs[1].click("Change shift")
-  tabs[1].click("Start Evening storm")
+  change_shift(tabs[1], :evening)
   var latest = shown(tabs[1])
   for (side, change) in every_pair_of_changes() {
     tab = tabs[Int(side)]
@@ -115,8 +112,7 @@ test "a tab that goes back to the very first minute keeps that too" {
   first = open_tab("/")
   first.press("n")
   second = open_tab("/")
-  second.click("Change shift")
-  second.click("Start Morning wave")
+  change_shift(second, :morning)
   first.press("n")
   second.reload()
   expect second.texts(css(".clock")) == ["06:00"]
@@ -125,12 +121,8 @@ test "a tab that goes back to the very first minute keeps that too" {
 test "two tabs that finish together both keep their results" {
   set_time_limit(120s)
   (first, second) = (open_tab("/"), open_tab("/"))
-  second.click("Change shift")
-  second.click("Start Midday crush")
-  for tab in [first, second] {
-    for control in ["Send without asking", "10×", "Play"] { tab.click(control) }
-  }
-
+  change_shift(second, :midday)
+  for tab in [first, second] { play_without_asking(tab) }
   put_off_until_over([first, second])
   first.click("Another shift")
   expect first.texts(css(".to-beat"))

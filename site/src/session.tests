@@ -1,5 +1,5 @@
 import test_tabs { css, open_tab, wait }
-import ./playing { finish }
+import ./playing { change_shift, finish }
 
 with test_tabs
 
@@ -44,8 +44,7 @@ test "declining to go back changes nothing" {
 test "advice that was put off is asked about again after starting over" {
   tab = open_tab("/")
   tab.click("Not now")
-  tab.click("Change shift")
-  tab.click("Start Morning wave")
+  change_shift(tab, :morning)
   tab.click("Play")
   expect tab.is_visible("Waiting for you")
 }

@@ -1,30 +1,29 @@
 import test_tabs { BrowserTab, css, open_tab, wait }
-import ./playing { open_shift, step_to }
+import ./playing { change_shift, open_at, open_shift, play_without_asking, step_without_asking }
 import ./rules/helpers { followed_to }
 import ./rules/scenario { ScenarioId, scenario }
 import ./rules/shift { Shift, replay }
 
 with test_tabs
 
+const fueler_is_broken = "Fueler 1 is broken for 12 min."
+
+fn warnings(tab: BrowserTab) -> List<Text> { tab.texts(css(".toast span")) }
+
 test "a breakdown is announced as it happens" {
   tab = open_tab("/")
   for _ in 0..16 { tab.click("+1 min") }
   expect tab.count(css(".toast")) == 0
   tab.click("+1 min")
-  expect tab.has_text(css(".toast"), "Fueler 1 is broken for 12 min.")
+  expect tab.has_text(css(".toast"), fueler_is_broken)
 }
 
 test "a warning replaces those of earlier minutes, and the radio keeps them all" {
-  tab = open_tab("/")
-  tab.click("Change shift")
-  expect tab.texts(css(".to-beat")) == ["11 min to beat", "55 min to beat", "63 min to beat"]
-  for control in ["Start Evening storm", "Send without asking", "10×", "Play"] {
-    tab.click(control)
-  }
-
+  tab = open_at(:evening, 0)
+  play_without_asking(tab)
   wait(150ms * 11 + 50ms)
   expect tab.texts(css(".clock")) == ["18:41"]
-  expect tab.texts(css(".toast span")) == ["Fueler 2 is broken for 16 min."]
+  expect warnings(tab) == ["Fueler 2 is broken for 16 min."]
   expect tab.texts(css(".radio .trouble")) == [
     "18:41 Fueler 2 is broken for 16 min.",
     "18:38 MR 055 will arrive 9 min late.",
@@ -38,54 +37,47 @@ test "at every minute, the warnings are all those of the last minute that brough
   set_time_limit(120s)
   id = each(ScenarioId.morning, :midday, :evening, :numbered(6))
   start = scenario(id)
-  tab = open_shift(id, Shift(start))
+  tab = open_at(id, 0)
   for minute in 1..=start.surprises[start.surprises.size - 1].at {
     tab.press("n")
     trouble = tab.texts(css(".radio .trouble"))
     expect trouble.size == start.surprises.count(surprise => surprise.at <= minute)
     latest = trouble.filter(line => line[..5] == trouble[0][..5]).map(line => "{line[6..]}")
-    expect tab.texts(css(".toast span")) == latest
+    expect warnings(tab) == latest
   }
 }
 
 test "a warning outlasts a pause, and goes after four seconds" {
   tab = open_tab("/")
-  for control in ["Send without asking", "10×", "Play"] { tab.click(control) }
+  play_without_asking(tab)
   wait(150ms * 17 + 50ms)
   tab.click("Pause")
   wait(3800ms)
-  expect tab.texts(css(".toast span")) == ["Fueler 1 is broken for 12 min."]
+  expect warnings(tab) == [fueler_is_broken]
   wait(300ms)
   expect tab.count(css(".toast")) == 0
 }
 
-const fueler_is_broken = "Fueler 1 is broken for 12 min."
-
-fn warnings(tab: BrowserTab) -> List<Text> { tab.texts(css(".toast span")) }
-
-fn open_breakdown() -> BrowserTab {
-  tab = open_tab("/")
-  tab.click("Send without asking")
-  step_to(tab, "06:17")
-  expect warnings(tab) == [fueler_is_broken]
-  tab
-}
-
 test "starting another shift takes down a warning" {
-  tab = open_breakdown()
-  tab.click("Change shift")
-  tab.click("Start Midday crush")
+  tab = open_tab("/")
+  step_without_asking(tab, "06:17")
+  expect warnings(tab) == [fueler_is_broken]
+  change_shift(tab, :midday)
   expect warnings(tab) == []
 }
 
 test "going back takes down a warning" {
-  tab = open_breakdown()
+  tab = open_tab("/")
+  step_without_asking(tab, "06:17")
+  expect warnings(tab) == [fueler_is_broken]
   for control in ["Trace KV 562", "Try again from 06:01", "Go back"] { tab.click(control) }
   expect tab.texts(css(".clock")) == ["06:01"] and warnings(tab) == []
 }
 
 test "Undo takes down a warning, and the surprise warns once more when it comes again" {
-  tab = open_breakdown()
+  tab = open_tab("/")
+  step_without_asking(tab, "06:17")
+  expect warnings(tab) == [fueler_is_broken]
   tab.click("Undo")
   expect tab.texts(css(".clock")) == ["06:16"] and warnings(tab) == []
   tab.click("+1 min")
@@ -140,7 +132,7 @@ test "any warning goes at once when its shift is left or wound back, and stays i
 
 test "a warning shows just its words and a way to dismiss it" {
   set_time_limit(120s)
-  tab = open_shift(:evening, Shift(scenario(:evening)))
+  tab = open_at(:evening, 0)
   for _ in 0..3 { tab.press("n") }
   expect tab.bounding_boxes(css(".toast *")).size == 2
   tab.click("Dismiss")
@@ -148,9 +140,7 @@ test "a warning shows just its words and a way to dismiss it" {
 }
 
 test "the coordinator is told when the relief takes over" {
-  tab = open_tab("/")
-  tab.store(:local, "ramp-progress", `{"id": "morning", "orders": [], "minute": 179}`)
-  tab.reload()
+  tab = open_shift(:morning, replay(scenario(:morning), [], 179))
   expect tab.texts(css(".clock")) == ["08:59"]
   tab.click("+1 min")
   expect tab.has_text(css(".toast"), "The relief finishes the shift.")

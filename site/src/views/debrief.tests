@@ -1,5 +1,5 @@
 import test_tabs { css, open_tab, wait }
-import ../playing { finish, redirect_a_fueler_by_hand }
+import ../playing { finish, open_at, redirect_a_fueler_by_hand }
 
 with test_tabs
 
@@ -8,9 +8,7 @@ fn numbers(texts: [Text]) -> List<Int> {
 }
 
 test "the debrief's causes add up to the delay, and so do each flight's" {
-  tab = open_tab("/")
-  tab.click("Change shift")
-  tab.click("Start Evening storm")
+  tab = open_at(:evening, 0)
   finish(tab)
   expect tab.texts(css(".debrief h2, .debrief p"))[..3]
     == ["You matched the console", "63 min of delay", "1 of 6 flights left on time."]

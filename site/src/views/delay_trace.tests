@@ -1,13 +1,13 @@
 import test_tabs { BrowserTab, css, open_tab }
-import ../playing { finish, open_shift, step_to }
-import ../rules/helpers { Step, followed_to, worked }
+import ../playing { finish, open_at, open_shift, step_to }
+import ../rules/helpers { Step, worked }
 import ../rules/scenario { ScenarioId }
 
 with test_tabs
 
 // Morning wave at 06:17, when Tug 1 wasn't sent ahead to KV 204 the minute before.
 fn open_without_the_tug() -> BrowserTab {
-  tab = open_shift(:morning, followed_to(:morning, 16))
+  tab = open_at(:morning, 16)
   tab.click("+1 min")
   tab
 }
@@ -120,9 +120,7 @@ test "a vehicle that's left idle is blamed" {
 
 // KV 476 has 19 minutes for 7 of unloading, 9 of loading and 5 of pushback.
 test "a timetable that's too tight is listed as a cause" {
-  tab = open_tab("/")
-  tab.click("Change shift")
-  tab.click("Start Evening storm")
+  tab = open_at(:evening, 0)
   tab.click("Trace KV 476")
   expect tab.texts(css(".waits li:last-child :is(b, .cost)")) == ["Timetable too tight", "2 min"]
 }

@@ -1,13 +1,13 @@
 import test_tabs { BrowserTab, css, open_tab }
-import ../playing { open_shift, step_to }
-import ../rules/helpers { Step, followed_to, worked }
+import ../playing { open_at, open_shift, step_to, step_without_asking }
+import ../rules/helpers { Step, worked }
 import ../rules/scenario { ScenarioId }
 
 with test_tabs
 
 // The board as this minute begins, when every earlier recommendation has been followed.
 fn open_board(id: ScenarioId, minute: Int) -> BrowserTab {
-  tab = open_shift(id, followed_to(id, minute))
+  tab = open_at(id, minute)
   tab.click("Departures")
   tab
 }
@@ -39,8 +39,7 @@ test "the last column gives the reasons for each estimate, and is empty for a fl
 
 test "the reasons are worked out afresh after a minute, an order and Undo" {
   tab = open_board(:morning, 15)
-  tab.click("Send without asking")
-  step_to(tab, "06:16")
+  step_without_asking(tab, "06:16")
   expect reasons_for(tab, "KV 562") == ""
   step_to(tab, "06:17")
   expect reasons_for(tab, "KV 562") == "Breakdowns 3, Driving over 1"

@@ -1,6 +1,5 @@
 import test_tabs { css, open_tab, wait }
-import ../playing { open_shift }
-import ../rules/helpers { followed_to }
+import ../playing { open_at, send }
 
 with test_tabs
 
@@ -8,8 +7,7 @@ test "a working vehicle is redirected, and the task that it leaves keeps its pro
   tab = open_tab("/")
   tab.click("Send all")
   for _ in 0..4 { tab.click("+1 min") }
-  tab.click("Loader 1")
-  tab.click("Send Loader 1 to KV 562")
+  send(tab, "Loader 1", "KV 562")
   expect tab.texts(css(".duty")) == [
     "Driving to KV 562, 3 min",
     "Unloading AU 317, 9 min",
@@ -80,7 +78,7 @@ test "the recommended choice is marked, and leaves the forecast as it is" {
 }
 
 test "so is a choice that's recommended ahead" {
-  tab = open_shift(:morning, followed_to(:morning, 16))
+  tab = open_at(:morning, 16)
   tab.click("Tug 1")
   expect tab.texts(css(".options small"))[0]
     == "+9 spare · 2 min drive · not ready yet · recommended"

@@ -1,6 +1,5 @@
 import test_tabs { BrowserTab, css, open_tab }
-import ../playing { open_shift, step_to }
-import ../rules/helpers { followed_to }
+import ../playing { open_at, send, step_to, step_without_asking }
 
 with test_tabs
 
@@ -59,8 +58,7 @@ fn decided_by(tab: BrowserTab, code: Str) -> Text {
 
 test "a breakdown moves the mark at once, even to a task with more spare time" {
   tab = open_tab("/")
-  tab.click("Send without asking")
-  step_to(tab, "06:16")
+  step_without_asking(tab, "06:16")
   expect verdict(tab, 1) == ["Est. on time", "Loading", "+9"]
   step_to(tab, "06:17")
   expect verdict(tab, 1) == ["Est. on time", "Fueling", "+12"]
@@ -71,10 +69,8 @@ test "a breakdown moves the mark at once, even to a task with more spare time" {
 
 test "a redirect moves the marks of both flights before the clock goes on" {
   tab = open_tab("/")
-  tab.click("Send without asking")
-  step_to(tab, "06:17")
-  tab.click("Fueler 2")
-  tab.click("Send Fueler 2 to KV 204")
+  step_without_asking(tab, "06:17")
+  send(tab, "Fueler 2", "KV 204")
   expect tab.texts(css(".clock")) == ["06:17"]
   expect verdict(tab, 1) == ["Est. on time", "Loading", "+9"]
   expect verdict(tab, 3) == ["Est. on time", "Fueling", "+14"]
@@ -83,7 +79,7 @@ test "a redirect moves the marks of both flights before the clock goes on" {
 
 test "the pushback is marked while it waits and works, and nothing is once the flight has left" {
   // The tug isn't sent at 06:16, so the pushback waits a minute for it at 06:30.
-  tab = open_shift(:morning, followed_to(:morning, 16))
+  tab = open_at(:morning, 16)
   tab.click("+1 min")
   tab.click("Send without asking")
   for time in ["06:30", "06:35"] {
@@ -96,11 +92,8 @@ test "the pushback is marked while it waits and works, and nothing is once the f
 }
 
 test "the mark follows the trace on a flight that's already late" {
-  tab = open_tab("/")
-  tab.click("Change shift")
-  tab.click("Start Evening storm")
-  tab.click("Send without asking")
-  step_to(tab, "18:40")
+  tab = open_at(:evening, 0)
+  step_without_asking(tab, "18:40")
   expect verdict(tab, 5) == ["Est. 2 min late", "Loading", "−2"]
   step_to(tab, "18:41")
   expect verdict(tab, 5) == ["Est. 14 min late", "Fueling", "+2"]
@@ -108,16 +101,14 @@ test "the mark follows the trace on a flight that's already late" {
 
 // At 18:45 in Shift 219, TN 715's loading and its fueling are both expected to end at 19:11.
 test "the mark follows the trace when two tasks end together" {
-  tab = open_shift(:numbered(219), followed_to(:numbered(219), 45))
+  tab = open_at(:numbered(219), 45)
   expect verdict(tab, 6) == ["Est. 11 min late", "Loading", "+4"]
   expect tab.texts(css("#flight-6 li:nth-child(5) :is(b, .spare)")) == ["Fueling", "−2"]
 }
 
 // TN 106 is due in at 12:35, and its chain begins with a wait for a loader.
 test "before an aircraft is due in, the first task of its chain is marked" {
-  tab = open_tab("/")
-  tab.click("Change shift")
-  tab.click("Start Midday crush")
+  tab = open_at(:midday, 0)
   expect verdict(tab, 4) == ["Est. 9 min late", "Unloading", "+21"]
   expect tab.texts(css("#flight-4 li:nth-child(3) :is(b, .spare)")) == ["Cleaning", "−1"]
 }
@@ -135,9 +126,7 @@ test "a row fills as its task is worked on" {
 }
 
 test "late cleaners say when they're due, and the caterers don't wait for them" {
-  tab = open_tab("/")
-  tab.click("Change shift")
-  tab.click("Start Midday crush")
+  tab = open_at(:midday, 0)
   for _ in 0..21 { tab.click("+1 min") }
   expect tab.texts(css("#flight-4 .doing"))[2..4] == ["crew due 13:04", "5 min left"]
 }

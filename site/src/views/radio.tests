@@ -1,12 +1,11 @@
 import test_tabs { css, open_tab }
-import ../playing { step_to }
+import ../playing { step_without_asking }
 
 with test_tabs
 
 test "the radio tells of everything that has happened, with the newest first" {
   tab = open_tab("/")
-  tab.click("Send without asking")
-  step_to(tab, "06:38")
+  step_without_asking(tab, "06:38")
   expect tab.texts(css(".radio li")) == [
     "06:37 MR 140 has arrived.",
     "06:35 KV 204 left on time.",

@@ -1,6 +1,5 @@
 import test_tabs { BrowserTab, css, open_tab, wait }
-import ../playing { finish, open_shift }
-import ../rules/helpers { followed_to }
+import ../playing { finish, open_at }
 
 with test_tabs
 
@@ -62,7 +61,7 @@ test "the console can work a whole shift by itself, if its suggestions are put o
 fn moves(tab: BrowserTab) -> List<Text> { tab.texts(css(".moves :is(.unit-tag, b, small)")) }
 
 test "a tug is recommended ahead, until a breakdown stops the fueling" {
-  tab = open_shift(:morning, followed_to(:morning, 15))
+  tab = open_at(:morning, 15)
   expect tab.texts(css(".clock")) == ["06:15"] and moves(tab) == []
   tab.click("+1 min")
   expect moves(tab) == ["T1", "Pushback KV 204", "+9 spare · 2 min drive · ready in 5 min"]
@@ -71,7 +70,7 @@ test "a tug is recommended ahead, until a breakdown stops the fueling" {
 }
 
 test "a tug that was sent ahead keeps its job through the breakdown" {
-  tab = open_shift(:morning, followed_to(:morning, 16))
+  tab = open_at(:morning, 16)
   tab.click("Send Tug 1 to KV 204")
   tab.click("+1 min")
   expect tab.texts(css("#duty-tug_1")) == ["Driving to KV 204, 1 min"]
@@ -79,21 +78,21 @@ test "a tug that was sent ahead keeps its job through the breakdown" {
 }
 
 test "a freed loader goes ahead to the unloading with the least spare time" {
-  tab = open_shift(:evening, followed_to(:evening, 16))
+  tab = open_at(:evening, 16)
   expect tab.texts(css(":is(#flight-1, #flight-3, #flight-6) li:first-child .spare"))
     == ["+1", "+2", "+17"]
   expect moves(tab) == ["L2", "Unloading TN 740", "+1 spare · 4 min drive · ready in 2 min"]
 }
 
 test "a ready task is listed before one that's coming up with less spare time" {
-  tab = open_shift(:evening, followed_to(:evening, 27))
+  tab = open_at(:evening, 27)
   expect tab.texts(css(".clock")) == ["18:57"]
   expect moves(tab)[..3] == ["F2", "Fueling TN 740", "−5 spare · 4 min drive"]
   expect moves(tab)[3..] == ["T2", "Pushback KV 476", "−14 spare · 1 min drive · ready in 1 min"]
 }
 
 test "a move ahead that was put off is asked about again when its task is ready" {
-  tab = open_shift(:morning, followed_to(:morning, 61))
+  tab = open_at(:morning, 61)
   tab.click("Play")
   wait(60s)
   expect tab.texts(css(".state, .clock")) == ["Waiting for you", "07:02"]
@@ -108,7 +107,7 @@ test "a move ahead that was put off is asked about again when its task is ready"
 
 test "on a phone the panel is only as tall as what's in it, and on a wide screen it keeps its height" {
   set_time_limit(120s)
-  tab = open_shift(:morning, followed_to(:morning, 15))
+  tab = open_at(:morning, 15)
   tab.resize(1280, 800)
   expect tab.bounding_box(css(".desk")).height == 392.0
   tab.resize(390, 800)

@@ -1,4 +1,5 @@
 import test_tabs { css, open_tab, role, wait }
+import ../playing { send }
 
 with test_tabs
 
@@ -22,8 +23,7 @@ test "the departure board is in the order that flights are due out" {
 
 test "the vehicle plan shows a drive, a wait, the work and a breakdown" {
   tab = open_tab("/")
-  tab.click("Loader 2")
-  tab.click("Send Loader 2 to KV 562")
+  send(tab, "Loader 2", "KV 562")
   tab.click("Tug 2")
   tab.click("Break it for 10 min")
   tab.click("Vehicle plan")

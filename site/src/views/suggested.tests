@@ -1,6 +1,5 @@
 import test_tabs { BrowserTab, css, open_tab }
-import ../playing { open_shift, step_to }
-import ../rules/helpers { followed_to }
+import ../playing { open_at, step_without_asking }
 
 with test_tabs
 
@@ -17,12 +16,8 @@ const at_1841: List<Text> = [
 fn estimates(tab: BrowserTab) -> List<Text> { tab.texts(css(".outlook")) }
 
 test "taking a suggestion changes just the estimates that it listed, and Undo takes it back" {
-  tab = open_tab("/")
-  for control in ["Change shift", "Start Evening storm", "Send without asking"] {
-    tab.click(control)
-  }
-
-  step_to(tab, "18:41")
+  tab = open_at(:evening, 0)
+  step_without_asking(tab, "18:41")
   expect suggested(tab) == at_1841 and tab.texts(css(".score dd"))[0] == "47 min"
   before = estimates(tab)
   expect [before[1], before[2], before[4]]
@@ -40,7 +35,7 @@ test "taking a suggestion changes just the estimates that it listed, and Undo ta
 }
 
 test "the saving is the figure that picking the vehicle shows" {
-  tab = open_shift(:morning, followed_to(:morning, 17))
+  tab = open_at(:morning, 17)
   expect suggested(tab) == [
     "saves 4 min",
     "Move Fueler 2 from fueling AU 317 to fueling KV 562.",
@@ -51,7 +46,7 @@ test "the saving is the figure that picking the vehicle shows" {
 }
 
 test "Send all leaves a suggestion alone, which is shown apart from the recommendations" {
-  tab = open_shift(:morning, followed_to(:morning, 21))
+  tab = open_at(:morning, 21)
   expect tab.count(css(".moves li")) > 0 and tab.count(css(".moves .suggestion")) == 0
   shown = suggested(tab)
   expect shown[..2] == ["saves 4 min", "Move Fueler 2 from fueling AU 317 to fueling KV 562."]
@@ -62,7 +57,7 @@ test "Send all leaves a suggestion alone, which is shown apart from the recommen
 
 test "the panel says that there's nothing to do only when it has no move and no suggestion" {
   nothing = "There's nothing to do right now."
-  tab = open_shift(:morning, followed_to(:morning, 15))
+  tab = open_at(:morning, 15)
   expect tab.is_visible(nothing)
   tab.click("+1 min")
   expect not tab.is_visible(nothing) and suggested(tab) == []
@@ -76,7 +71,7 @@ test "the panel says that there's nothing to do only when it has no move and no 
 
 test "a suggestion and the recommendations all fit in the panel, from a phone to a wide screen" {
   set_time_limit(120s)
-  tab = open_shift(:morning, followed_to(:morning, 21))
+  tab = open_at(:morning, 21)
   for width in [360, 700, 1280] {
     tab.resize(width, 800)
     expect not tab.overflows_horizontally(css("html"))
