@@ -1,4 +1,5 @@
 import test_tabs { BrowserTab, css, open_tab }
+import ./board { board_by_flight }
 import ./playing { open_shift, send }
 import ./rules/helpers { Step, worked }
 import ./rules/vehicle { Stand, Unit }
@@ -55,14 +56,14 @@ fn on_the_chain(expected: Shift, stand: Stand) -> List<Text> {
 }
 
 fn expect_marks(tab: BrowserTab, expected: Shift) {
-  board = tab.texts(css("tbody td:is(:nth-child(1), :nth-child(7))")).chunks(2)
+  board = board_by_flight(tab, "Decided by")
   expect tab.count(css(".deciding.done")) == 0
   for stand in stands {
     turn = expected.ramp.turn(stand)
     marked = tab.texts(css("#flight-{stand + 1} .deciding b"))
     expect marked == on_the_chain(expected, stand)
     expect marked.size == if turn.departed_at is none { 1 } else { 0 }
-    expect board.any(row => row == [turn.flight.code, marked.first() else "Has left"])
+    expect board.has((turn.flight.code, marked.first() else "Has left"))
   }
 }
 

@@ -1,4 +1,5 @@
 import test_tabs { BrowserTab, css, open_tab }
+import ../board { board_by_flight, board_cell, board_column, board_headings }
 import ../playing { open_at, open_shift, step_to, step_without_asking }
 import ../rules/helpers { Step, worked }
 import ../rules/scenario { ScenarioId }
@@ -12,22 +13,30 @@ fn open_board(id: ScenarioId, minute: Int) -> BrowserTab {
   tab
 }
 
-// Each flight's code and reasons.
-fn board(tab: BrowserTab) -> List<(Text, Text)> {
-  tab.texts(css("tbody td:is(:first-child, :last-child)")).chunks(2).map(row => (row[0], row[1]))
-}
+fn reasons_for(tab: BrowserTab, code: Str) -> Text { board_cell(tab, code, "Reasons") }
 
-fn reasons_for(tab: BrowserTab, code: Str) -> Text {
-  row = board(tab).first_where(it => it.0 == code) else panic("no such flight")
-  row.1
+test "the departure board is in the order that flights are due out" {
+  tab = open_board(:morning, 0)
+  expect board_column(tab, "Flight") == ["KV 204", "KV 562", "AU 317", "TN 881", "TN 925", "MR 140"]
+  expect board_headings(tab).map(heading => (heading, board_cell(tab, "TN 881", heading))) == [
+    ("Flight", "TN 881"),
+    ("To", "Porto"),
+    ("Stand", "2"),
+    ("Arrives", "06:14"),
+    ("Due out", "06:54"),
+    ("Leaves", "06:57"),
+    ("Decided by", "Unloading"),
+    ("Delay, min", "3"),
+    ("Reasons", "Driving over 2, Equipment busy 1"),
+  ]
 }
 
 // TN 925 also waits 14 minutes for busy loaders, which cost it nothing.
 test "the last column gives the reasons for each estimate, and is empty for a flight on time" {
   tab = open_tab("/")
   tab.click("Departures")
-  expect tab.texts(css("thead th:last-child")) == ["Reasons"]
-  expect board(tab) == [
+  expect board_headings(tab).last() == "Reasons"
+  expect board_by_flight(tab, "Reasons") == [
     ("KV 204", ""),
     ("KV 562", ""),
     ("AU 317", ""),
@@ -53,7 +62,7 @@ test "the reasons are worked out afresh after a minute, an order and Undo" {
 test "waits of one kind count together, whatever their task or vehicle" {
   tab = open_board(:midday, 120)
   expect tab.is_visible("Work it again")
-  expect board(tab) == [
+  expect board_by_flight(tab, "Reasons") == [
     ("KV 330", ""),
     ("AU 452", "Driving over 4"),
     ("AU 609", "Driving over 5, Equipment busy 3"),
@@ -102,8 +111,8 @@ test "at every minute of a shift, each flight's reasons add up to the delay besi
   tab.click("Send without asking")
   while not tab.is_visible("Shift over") {
     tab.press("n")
-    delays = tab.texts(css("tbody td:nth-last-child(2)"))
-    expect board(tab).map(row => "{minutes_in(row.1)}") == delays
+    delays = board_column(tab, "Delay, min")
+    expect board_column(tab, "Reasons").map(cell => "{minutes_in(cell)}") == delays
   }
 }
 

@@ -1,4 +1,5 @@
 import test_tabs { BrowserTab, css, open_tab }
+import ../board { board_cell }
 import ../playing { open_at, send, step_to, step_without_asking }
 
 with test_tabs
@@ -52,8 +53,7 @@ fn verdict(tab: BrowserTab, stand: Int) -> List<Text> {
 
 fn decided_by(tab: BrowserTab, code: Str) -> Text {
   tab.click("Departures")
-  row = tab.texts(css("tbody td:nth-child(1)")).find(code) else panic("no such flight")
-  tab.texts(css("tbody td:nth-child(7)"))[row]
+  board_cell(tab, code, "Decided by")
 }
 
 test "a breakdown moves the mark at once, even to a task with more spare time" {

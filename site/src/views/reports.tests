@@ -3,24 +3,6 @@ import ../playing { send }
 
 with test_tabs
 
-test "the departure board is in the order that flights are due out" {
-  tab = open_tab("/")
-  tab.click("Departures")
-  expect tab.texts(css("tbody td:nth-child(1)"))
-    == ["KV 204", "KV 562", "AU 317", "TN 881", "TN 925", "MR 140"]
-  expect tab.texts(css("tbody tr:nth-child(4) td")) == [
-    "TN 881",
-    "Porto",
-    "2",
-    "06:14",
-    "06:54",
-    "06:57",
-    "Unloading",
-    "3",
-    "Driving over 2, Equipment busy 1",
-  ]
-}
-
 test "the vehicle plan shows a drive, a wait, the work and a breakdown" {
   tab = open_tab("/")
   send(tab, "Loader 2", "KV 562")
