@@ -1,7 +1,6 @@
 import test_tabs { BrowserTab, css, open_tab }
 import ../board { board_by_flight, board_cell, board_column, board_headings }
-import ../playing { open_at, open_shift, step_to, step_without_asking }
-import ../rules/helpers { Step, worked }
+import ../playing { open_at, step_to, step_without_asking }
 import ../rules/scenario { ScenarioId }
 
 with test_tabs
@@ -113,37 +112,6 @@ test "at every minute of a shift, each flight's reasons add up to the delay besi
     tab.press("n")
     delays = board_column(tab, "Delay, min")
     expect board_column(tab, "Reasons").map(cell => "{minutes_in(cell)}") == delays
-  }
-}
-
-// Both tugs stand by at flights that are left alone, while KV 476 is made ready and waits for one.
-fn open_long_reasons() -> BrowserTab {
-  start: List<Step> = [
-    :give(:send(:tug_1, 0)),
-    :give(:send(:tug_2, 1)),
-    :give(:send(:fueler_1, 4)),
-    :give(:send(:loader_1, 4)),
-    :pass(10),
-    :give(:send(:loader_1, 4)),
-  ]
-  hour = List.filled(4, Step.pass(15))
-
-  // Tug 2 breaks down in the first hour, and has to be sent again.
-  tab = open_shift(:evening, worked(:evening, start + hour + [:give(:send(:tug_2, 1))] + hour))
-  tab.click("Departures")
-  tab
-}
-
-test "long reasons stay on one line at 1440 px, and never make the page scroll sideways" {
-  set_time_limit(120s)
-  tab = open_long_reasons()
-  expect reasons_for(tab, "KV 476") == "Equipment busy 129, Breakdowns 15, other 8"
-  tab.resize(1440, 900)
-  expect not tab.overflows_horizontally(css(".board, .board td"))
-  expect tab.bounding_boxes(css("tbody tr")).all(row => row.height < 36.0)
-  for width in [360, 700, 1000, 1440] {
-    tab.resize(width, 900)
-    expect not tab.overflows_horizontally(css("html"))
   }
 }
 

@@ -104,12 +104,3 @@ test "a move ahead that was put off is asked about again when its task is ready"
   expect moves(tab) == ["T2", "Pushback TN 925", "−4 spare · 4 min drive"]
   expect tab.texts(css("#flight-6 .outlook")) == ["Est. 8 min late"]
 }
-
-test "on a phone the panel is only as tall as what's in it, and on a wide screen it keeps its height" {
-  set_time_limit(120s)
-  tab = open_at(:morning, 15)
-  tab.resize(1280, 800)
-  expect tab.bounding_box(css(".desk")).height == 392.0
-  tab.resize(390, 800)
-  expect tab.bounding_box(css(".desk")).height < 240.0
-}

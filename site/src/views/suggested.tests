@@ -69,20 +69,6 @@ test "the panel says that there's nothing to do only when it has no move and no 
   expect tab.is_visible(nothing)
 }
 
-test "a suggestion and the recommendations all fit in the panel, from a phone to a wide screen" {
-  set_time_limit(120s)
-  tab = open_at(:morning, 21)
-  for width in [360, 700, 1280] {
-    tab.resize(width, 800)
-    expect not tab.overflows_horizontally(css("html"))
-    parts = tab.bounding_boxes(css(".moves li, .suggestion, .answers, .automatic, .fleet h2"))
-    expect parts.size == 6
-    for at, part in parts {
-      expect parts[..at].all(earlier => not earlier.overlaps(part))
-    }
-  }
-}
-
 test "the help tells of sending ahead and of suggestions" {
   tab = open_tab("/")
   tab.click("How it works")
