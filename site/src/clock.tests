@@ -31,31 +31,34 @@ test "stepping a minute stops the clock" {
   expect tab.texts(css(".clock")) == ["06:01"] and tab.is_visible("Play")
 }
 
-fn shown(tab: BrowserTab) -> List<Text> { tab.texts(css(".state, .clock, .suggestion .saving")) }
+// Whether the clock runs, the time, and what the suggestion saves if there is one.
+fn clock_status(tab: BrowserTab) -> List<Text> {
+  tab.texts(css(".state, .clock, .suggestion .saving"))
+}
 
 test "the clock waits for a suggestion though it sends without asking, and goes on once it's taken" {
   tab = open_at(:evening, 0)
   play_without_asking(tab)
   wait(20s)
-  expect shown(tab) == ["Waiting for you", "18:41", "saves 9 min"]
+  expect clock_status(tab) == ["Waiting for you", "18:41", "saves 9 min"]
   expect tab.texts(css(".score dd"))[0] == "47 min"
   tab.click("Redirect")
   wait(200ms)
-  expect shown(tab) == ["Running", "18:42"]
+  expect clock_status(tab) == ["Running", "18:42"]
 }
 
 test "a suggestion that's put off stays on show, and the clock next waits for another" {
   tab = open_at(:morning, 0)
   play_without_asking(tab)
   wait(20s)
-  expect shown(tab) == ["Waiting for you", "06:17", "saves 4 min"]
+  expect clock_status(tab) == ["Waiting for you", "06:17", "saves 4 min"]
   tab.click("Not now")
   wait(150ms * 6 + 50ms)
-  expect shown(tab) == ["Running", "06:23", "saves 3 min"] and tab.is_disabled("Not now")
+  expect clock_status(tab) == ["Running", "06:23", "saves 3 min"] and tab.is_disabled("Not now")
   wait(150ms)
-  expect shown(tab) == ["Running", "06:24"]
+  expect clock_status(tab) == ["Running", "06:24"]
   wait(20s)
-  expect shown(tab) == ["Waiting for you", "06:25", "saves 3 min"]
+  expect clock_status(tab) == ["Waiting for you", "06:25", "saves 3 min"]
   expect tab.texts(css("#suggested-move"))
     == ["Move Loader 1 from loading AU 317 to unloading TN 881."]
 }
@@ -76,11 +79,11 @@ test "a suggestion stays put off through an order that leaves it, and not if it 
   wait(20s)
   tab.click("Not now")
   send(tab, "Tug 2", "KV 562")
-  expect shown(tab) == ["Running", "06:17", "saves 4 min"]
+  expect clock_status(tab) == ["Running", "06:17", "saves 4 min"]
   tab.click("Redirect")
   send(tab, "Fueler 2", "AU 317")
   wait(20s)
-  expect shown(tab) == ["Waiting for you", "06:17", "saves 4 min"]
+  expect clock_status(tab) == ["Waiting for you", "06:17", "saves 4 min"]
 }
 
 // At 12:36 and for the next six minutes, it's Loader 1 to TN 106. At 12:43 it's to AU 609.
@@ -88,22 +91,23 @@ test "the clock waits again when the same vehicle is suggested for another task"
   tab = open_at(:midday, 0)
   play_without_asking(tab)
   wait(20s)
-  expect shown(tab) == ["Waiting for you", "12:36", "saves 22 min"]
+  expect clock_status(tab) == ["Waiting for you", "12:36", "saves 22 min"]
   tab.click("Not now")
   wait(20s)
-  expect shown(tab) == ["Waiting for you", "12:43", "saves 27 min"]
+  expect clock_status(tab) == ["Waiting for you", "12:43", "saves 27 min"]
 }
 
 test "Not now puts off a suggestion along with the recommendations, until an undo" {
   tab = open_at(:morning, 21)
   tab.click("Play")
   tab.click("Not now")
-  expect shown(tab) == ["Running", "06:21", "saves 4 min"] and tab.count(css(".moves li")) > 0
+  expect clock_status(tab) == ["Running", "06:21", "saves 4 min"]
+    and tab.count(css(".moves li")) > 0
   tab.click("Redirect")
   tab.click("Undo")
   tab.click("Send all")
   tab.click("Play")
-  expect shown(tab) == ["Waiting for you", "06:21", "saves 4 min"]
+  expect clock_status(tab) == ["Waiting for you", "06:21", "saves 4 min"]
 }
 
 // At 18:54 Fueler 1 is freed, and there's only a suggestion once it has been sent on.
@@ -113,9 +117,9 @@ test "the clock waits for a suggestion that comes of sending what an order left 
   tab.click("Fueler 1")
   tab.click("Call it off")
   tab.click("Play")
-  expect shown(tab) == ["Running", "18:54"]
+  expect clock_status(tab) == ["Running", "18:54"]
   wait(20s)
-  expect shown(tab) == ["Waiting for you", "18:54", "saves 12 min"]
+  expect clock_status(tab) == ["Waiting for you", "18:54", "saves 12 min"]
 }
 
 test "+1 min stops for a suggestion that comes of its own sending, and the next press goes on" {
@@ -123,22 +127,22 @@ test "+1 min stops for a suggestion that comes of its own sending, and the next 
   step_without_asking(tab, "18:54")
   tab.click("Fueler 1")
   tab.click("Call it off")
-  expect shown(tab) == ["Paused", "18:54"]
+  expect clock_status(tab) == ["Paused", "18:54"]
   tab.click("+1 min")
-  expect shown(tab) == ["Paused", "18:54", "saves 12 min"]
+  expect clock_status(tab) == ["Paused", "18:54", "saves 12 min"]
   expect tab.texts(css("#suggested-move"))
     == ["Move Fueler 1 from fueling KV 476 to fueling TN 740."]
   tab.click("+1 min")
-  expect shown(tab) == ["Paused", "18:55", "saves 8 min"]
+  expect clock_status(tab) == ["Paused", "18:55", "saves 8 min"]
 }
 
 test "the key for +1 min stops too, for a suggestion that an undo took away" {
   tab = open_at(:midday, 0)
   step_without_asking(tab, "12:43")
   tab.click("Undo")
-  expect tab.is_visible("Send Loader 1 to AU 452") and shown(tab) == ["Paused", "12:43"]
+  expect tab.is_visible("Send Loader 1 to AU 452") and clock_status(tab) == ["Paused", "12:43"]
   tab.press("n")
-  expect shown(tab) == ["Paused", "12:43", "saves 27 min"]
+  expect clock_status(tab) == ["Paused", "12:43", "saves 27 min"]
   expect tab.texts(css("#suggested-move"))
     == ["Move Loader 1 from loading AU 452 to loading AU 609."]
   tab.press("n")
@@ -158,7 +162,7 @@ test "+1 min doesn't stop for a suggestion that was already on show" {
 test "a picked vehicle is put down when Send all brings a suggestion, which it would hide" {
   tab = open_at(:evening, 24)
   for key in ["6", "a"] { tab.press(key) }
-  expect shown(tab) == ["Paused", "18:54", "saves 12 min"]
+  expect clock_status(tab) == ["Paused", "18:54", "saves 12 min"]
   tab.press("n")
   expect tab.texts(css(".clock")) == ["18:55"]
 }

@@ -1,5 +1,7 @@
 import test_tabs { BrowserTab, css, open_blank_tab, open_tab, wait }
-import ./playing { change_shift, finish, play_without_asking, put_off_until_over, redirect_a_fueler_by_hand, send }
+import ./playing {
+  change_shift, finish, play_without_asking, put_off_until_over, redirect_a_fueler_by_hand, send,
+}
 
 with test_tabs
 
@@ -70,7 +72,7 @@ test "a tab that's reloaded keeps its shift, though another tab has changed sinc
 type Side = left | right
 type Change = send_all | step | undo | reload
 
-fn shown(tab: BrowserTab) -> List<Text> { tab.texts(css(".shift-name, .clock, .duty")) }
+fn shift_on_show(tab: BrowserTab) -> List<Text> { tab.texts(css(".shift-name, .clock, .duty")) }
 
 // A run in which each change, in either tab, is followed by every other.
 fn every_pair_of_changes() -> List<(Side, Change)> {
@@ -83,24 +85,24 @@ test "no reload changes a tab that has been worked in, and a new tab opens the l
   tabs = [open_tab("/"), open_tab("/")]
   tabs[0].press("n")
   change_shift(tabs[1], :evening)
-  var latest = shown(tabs[1])
+  var latest = shift_on_show(tabs[1])
   for (side, change) in every_pair_of_changes() {
     tab = tabs[Int(side)]
-    before = shown(tab)
+    before = shift_on_show(tab)
     match change {
       :send_all => tab.press("a")
       :step => tab.press("n")
       :undo => tab.press("u")
       :reload => {
         tab.reload()
-        expect shown(tab) == before
+        expect shift_on_show(tab) == before
       }
     }
 
-    if shown(tab) != before { latest = shown(tab) }
+    if shift_on_show(tab) != before { latest = shift_on_show(tab) }
     if change == :reload {
       newcomer = open_tab("/")
-      expect shown(newcomer) == latest
+      expect shift_on_show(newcomer) == latest
       newcomer.close()
     }
   }

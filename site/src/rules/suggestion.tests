@@ -5,7 +5,7 @@ import ./shift { Shift, on_autopilot }
 import ./tasks { Task }
 
 // The ramp at this minute, once that minute's recommendations have been followed too.
-fn ramp_at(id: ScenarioId, minute: Int) -> Ramp {
+fn ramp_after_sending(id: ScenarioId, minute: Int) -> Ramp {
   var shift = followed_to(id, minute)
   shift.follow_advice()
   shift.ramp
@@ -20,7 +20,7 @@ fn summary(ramp: Ramp) -> (Unit, Stand, Int)? {
 }
 
 test "a suggestion says what it saves, and who pays" {
-  expect suggest(ramp_at(:evening, 11)) == Suggestion {
+  expect suggest(ramp_after_sending(:evening, 11)) == Suggestion {
     redirect: Redirect {
       unit: :fueler_1,
       from: Job { stand: 1, task: :fuel },
@@ -36,13 +36,13 @@ test "a suggestion says what it saves, and who pays" {
 }
 
 test "a saving of 3 minutes is suggested, and one of 2 isn't" {
-  expect summary(ramp_at(:morning, 23)) == some((:fueler_2, 3, 3))
-  later = ramp_at(:morning, 24)
+  expect summary(ramp_after_sending(:morning, 23)) == some((:fueler_2, 3, 3))
+  later = ramp_after_sending(:morning, 24)
   expect effect_of(later, :fueler_2, 3) == -2 and suggest(later) is none
 }
 
 fn ramp_by_the_clock(id: ScenarioId, hour: Int, minute: Int) -> Ramp {
-  ramp_at(id, hour * 60 + minute - scenario(id).starts_at)
+  ramp_after_sending(id, hour * 60 + minute - scenario(id).starts_at)
 }
 
 test "a tie goes to the vehicle that's higher in the list" {
