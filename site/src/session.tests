@@ -1,5 +1,5 @@
 import test_tabs { css, open_tab, wait }
-import ./playing { change_shift, finish }
+import ./playing { change_shift, finish, step_to }
 
 with test_tabs
 
@@ -47,4 +47,29 @@ test "advice that was put off is asked about again after starting over" {
   change_shift(tab, :morning)
   tab.click("Play")
   expect tab.is_visible("Waiting for you")
+}
+
+test "another shift keeps the switch and the speed, and sends nothing until the clock goes on" {
+  tab = open_tab("/")
+  for control in ["Send without asking", "3×"] { tab.click(control) }
+  change_shift(tab, :midday)
+  expect tab.texts(css(".shift-name, .state, .clock")) == ["Midday crush", "Paused", "12:15"]
+  expect tab.is_checked("Send without asking")
+  expect tab.texts(css(".segmented [aria-pressed=true]")) == ["3×"]
+  expect tab.count(css(".moves li")) == 4 and tab.count(css(".fleet .free")) == 6
+  tab.click("+1 min")
+  expect tab.texts(css(".clock, #duty-loader_1")) == ["12:16", "Unloading KV 330, 7 min"]
+  expect tab.count(css(".moves li")) == 0 and tab.count(css(".fleet .free")) == 2
+}
+
+test "Undo keeps the open report and the traced flight, and a fresh start traces the latest" {
+  tab = open_tab("/")
+  tab.click("Send all")
+  step_to(tab, "06:03")
+  for control in ["Trace AU 317", "Departures", "Undo"] { tab.click(control) }
+  expect tab.texts(css("[role=tab][aria-selected=true]")) == ["Departures"]
+  tab.click("Delay trace")
+  expect tab.texts(css(".trace h3")) == ["AU 317 to Athens should leave at 06:42"]
+  change_shift(tab, :morning)
+  expect tab.texts(css(".trace h3")) == ["TN 925 to Naples should leave at 07:12"]
 }

@@ -1,5 +1,7 @@
 import test_tabs { BrowserTab, css, open_tab, wait }
-import ./playing { change_shift, open_at, open_shift, play_without_asking, step_without_asking }
+import ./playing {
+  change_shift, open_at, open_shift, play_without_asking, step_to, step_without_asking,
+}
 import ./rules/helpers { followed_to }
 import ./rules/scenario { ScenarioId, scenario }
 import ./rules/shift { Shift, replay }
@@ -146,4 +148,16 @@ test "the coordinator is told when the relief takes over" {
   expect tab.has_text(css(".toast"), "The relief finishes the shift.")
     and tab.is_visible("Shift over")
   expect tab.texts(css(".radio li")).has("09:00 Time's up. The relief finishes the shift.")
+}
+
+test "a vehicle that's broken by hand is on the radio and in the list, but brings no warning" {
+  tab = open_tab("/")
+  step_to(tab, "06:02")
+  tab.click("Tug 2")
+  tab.click("Break it for 10 min")
+  expect tab.texts(css(".radio li"))[0] == "06:02 Tug 2 is broken for 10 min."
+  expect tab.texts(css("#duty-tug_2")) == ["Broken, back in 10 min"] and warnings(tab) == []
+  step_to(tab, "06:12")
+  expect tab.texts(css(".radio li"))[0] == "06:12 Tug 2 is repaired."
+  expect tab.texts(css("#duty-tug_2")) == ["Free at stand 4"] and warnings(tab) == []
 }

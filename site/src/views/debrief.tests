@@ -1,5 +1,5 @@
 import test_tabs { css, open_tab, wait }
-import ../playing { finish, open_at, redirect_a_fueler_by_hand }
+import ../playing { finish, open_at, redirect_a_fueler_by_hand, step_to }
 
 with test_tabs
 
@@ -42,4 +42,18 @@ test "each cause's bar is drawn to scale" {
   expect minutes.sum() == 11 and minutes[0] > minutes[1]
   style = tab.attribute(css(".shares li:nth-child(2) .share"), "style") else ""
   expect style.contains("width: {100 * minutes[1] / minutes[0]}%")
+}
+
+test "a slow start loses to the console, and no vehicle can be picked once the shift is over" {
+  set_time_limit(120s)
+  tab = open_tab("/")
+  step_to(tab, "06:05")
+  tab.click("Send without asking")
+  while not tab.is_visible("Shift over") { tab.click("+1 min") }
+  expect tab.texts(css(".debrief h2, .debrief p"))[..3]
+    == ["The console does 35 min better", "46 min of delay", "0 of 6 flights left on time."]
+  expect tab.texts(css(".shares li :is(span:first-child, b)"))
+    == ["Driving over", "19", "Equipment busy", "16", "Breakdowns", "11"]
+  tab.press("1")
+  expect tab.count(css(".fleet [aria-pressed=false]")) == 6
 }

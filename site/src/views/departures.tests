@@ -30,6 +30,14 @@ test "the departure board is in the order that flights are due out" {
   ]
 }
 
+test "a heading sorts the board by its column, and a second press turns that round" {
+  tab = open_board(:morning, 0)
+  for _ in 0..2 { tab.click("Delay, min") }
+  expect board_column(tab, "Flight")[..2] == ["TN 925", "TN 881"]
+  tab.click("Stand")
+  expect board_column(tab, "Flight") == ["KV 204", "TN 881", "AU 317", "KV 562", "MR 140", "TN 925"]
+}
+
 // TN 925 also waits 14 minutes for busy loaders, which cost it nothing.
 test "the last column gives the reasons for each estimate, and is empty for a flight on time" {
   tab = open_tab("/")

@@ -104,3 +104,14 @@ test "a move ahead that was put off is asked about again when its task is ready"
   expect moves(tab) == ["T2", "Pushback TN 925", "−4 spare · 4 min drive"]
   expect tab.texts(css("#flight-6 .outlook")) == ["Est. 8 min late"]
 }
+
+test "of two vehicles that are equally near, the one that's higher in the list is recommended" {
+  tab = open_at(:midday, 0)
+  for _ in 0..61 {
+    for key in ["a", "n"] { tab.press(key) }
+  }
+
+  expect tab.texts(css(".clock, #duty-tug_1, #duty-tug_2"))
+    == ["13:16", "Free at stand 5", "Free at stand 5"]
+  expect moves(tab) == ["T1", "Pushback MR 718", "−10 spare · 3 min drive · ready in 5 min"]
+}
