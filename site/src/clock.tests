@@ -86,6 +86,15 @@ test "a suggestion stays put off through an order that leaves it, and not if it 
   expect clock_status(tab) == ["Waiting for you", "06:17", "saves 4 min"]
 }
 
+test "a recommendation stays put off if it's back within the minute, and not if it's back later" {
+  (pause, state, time) = each((0s, "Running", "06:00"), (1600ms, "Waiting for you", "06:01"))
+  tab = open_tab("/")
+  for control in ["Not now", "Play", "Send Loader 1 to KV 204"] { tab.click(control) }
+  wait(pause)
+  for control in ["Loader 1", "Call it off"] { tab.click(control) }
+  expect tab.is_visible("Send Loader 1 to KV 204") and clock_status(tab) == [state, time]
+}
+
 // At 12:36 and for the next six minutes, it's Loader 1 to TN 106. At 12:43 it's to AU 609.
 test "the clock waits again when the same vehicle is suggested for another task" {
   tab = open_at(:midday, 0)
