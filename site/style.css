@@ -49,12 +49,6 @@
   font-weight: 800;
 }
 
-/* A warning has no use for its blank button, or for the key that leads to it (console.stet). */
-.toast button:empty, .toast kbd { display: none; }
-
-/* In a narrow window, the notice that saving has failed would cover the warnings. */
-@media (width < 1200px) { body:has(#notices p) .toasts { --toasts-inset: auto 1rem 6.5rem auto; } }
-
 @media (prefers-reduced-motion: reduce) {
   * { transition: none !important; animation: none !important; }
 }

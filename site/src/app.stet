@@ -1,6 +1,5 @@
 // An airport ramp console, which shares a few vehicles among six aircraft.
 import widgets/dialog
-import widgets/toasts
 import widgets/tooltips
 import ./clock
 import ./console
@@ -18,6 +17,7 @@ import ./views/recommendations { Recommendations }
 import ./views/reports { Reports }
 import ./views/shift_chooser { ShiftChooser }
 import ./views/top_bar { TopBar }
+import ./warnings { Warnings }
 
 view Page() {
   <div class="console" style.--minute="{clock.speed.minute_ms}ms" on.keydown={keys.press(event)}>
@@ -41,7 +41,7 @@ view Page() {
     if session.open_dialog == :shifts { <ShiftChooser/> }
     if session.open_dialog == :help { <Help/> }
     <dialog.ConfirmDialog/>
-    <toasts.ToastList/>
+    <Warnings/>
     <tooltips.Tooltips/>
   </div>
 }

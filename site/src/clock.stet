@@ -7,6 +7,7 @@ import ./console
 import ./picking
 import ./rules/advice { Job, Move }
 import ./rules/vehicle { Unit }
+import ./warnings
 
 pub table Speed | label: Str | minute_ms: Int {
   slow          | "1×"       | 1500
@@ -51,7 +52,9 @@ fn send_and_look() -> Bool {
 // Goes on a minute. It sends first, since an order or an undo may have left recommendations.
 fn go_on() {
   if @is_automatic and send_and_look() { return }
+  before = copy console.ramp
   console.tick()
+  warnings.raise(before, console.ramp)
   send_if_automatic()
   forget_moves_that_have_gone()
 }

@@ -7,6 +7,7 @@ import ./picking
 import ./rules/scenario { ScenarioId, scenario }
 import ./rules/shift { Shift }
 import ./tracing
+import ./warnings
 
 pub type Dialog = shifts | help
 
@@ -18,6 +19,7 @@ pub live is_under_way = (@can_undo or console.ramp.now > 0) and not console.ramp
 fn go_to(id: ScenarioId, take next: Shift) {
   clock.reset()
   picking.cancel()
+  warnings.take_down()
   console.load(id, next)
 }
 
