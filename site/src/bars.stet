@@ -1,6 +1,7 @@
 // Turns a timeline into the bars of a chart.
 import ./explain
 import ./rules/activity { Activity, activity }
+import ./rules/errand { Errand, errand }
 import ./rules/ramp { Ramp }
 import ./rules/tasks { Task }
 import ./rules/trace { Link, Trace }
@@ -76,8 +77,8 @@ pub fn vehicle_rows(timeline: [Ramp]) -> List<Row> {
   // The last minute is the one after everything has ended.
   minutes = timeline[..timeline.size - 1]
   Unit.all.map(unit => {
-    bars = runs(minutes.map(ramp => errand(ramp, unit))).filter_map(run => {
-      Errand { look, tip, label } = try run.value
+    bars = runs(minutes.map(ramp => appearance(ramp, unit))).filter_map(run => {
+      Appearance { look, tip, label } = try run.value
       Bar { from: run.from, to: run.to, look, tip, label }
     })
 
@@ -85,18 +86,18 @@ pub fn vehicle_rows(timeline: [Ramp]) -> List<Row> {
   })
 }
 
-data Errand { look: Look, tip: Text, label: Text = "" }
+data Appearance { look: Look, tip: Text, label: Text = "" }
 
-fn errand(ramp: Ramp, unit: Unit) -> Errand? {
-  vehicle = ramp.vehicle(unit)
-  if vehicle.duty is :broken(_) { return Errand { look: :costly, tip: "Broken down" } }
-  :sent(stand) = vehicle.duty else return none
-  task = try ramp.turn(stand).next_task(unit.equipment)
+// How one of a vehicle's minutes is drawn. A free vehicle has no bar.
+fn appearance(ramp: Ramp, unit: Unit) -> Appearance? {
+  duty = ramp.vehicle(unit).duty
+  if duty is :broken(_) { return Appearance { look: :costly, tip: "Broken down" } }
+  :sent(stand) = duty else return none
+  Errand { task, phase } = errand(ramp, unit, stand)
   code = ramp.turn(stand).flight.code
-  if vehicle.place != stand { return Errand { look: :side_work, tip: "Driving to {code}" } }
-  if not ramp.is_working(stand, task) {
-    return Errand { look: :side_wait, tip: "Standing by for {code}" }
+  match phase {
+    :driving(_) => Appearance { look: :side_work, tip: "Driving to {code}" }
+    :standing_by => Appearance { look: :side_wait, tip: "Standing by for {code}" }
+    :working(_) => Appearance { look: :work, tip: "{task.label} {code}", label: code }
   }
-
-  Errand { look: :work, tip: "{task.label} {code}", label: code }
 }

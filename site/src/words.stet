@@ -1,6 +1,7 @@
 // How the console words its times and figures.
 import ./rules/activity { activity }
 import ./rules/blame { Reasons }
+import ./rules/errand { Errand, errand }
 import ./rules/ramp { Ramp }
 import ./rules/tasks { Equipment, Task }
 import ./rules/vehicle { Stand, Unit }
@@ -59,14 +60,16 @@ pub table kind(equipment: Equipment?) -> Literal {
 
 // What a task is doing, in a few words for its flight's card.
 pub fn status(ramp: Ramp, stand: Stand, task: Task, starts_at: Int) -> Text {
-  turn = ramp.turn(stand)
-  doing = activity(ramp, stand, task)
   if ramp.unit_on(stand, task) is some(unit) {
-    if doing == :working { return "{unit.tag} · {turn.minutes_left(task)} min left" }
-    return whereabouts(ramp, unit, stand)
+    return match errand(ramp, unit, stand).phase {
+      :driving(minutes) => "{unit.tag} is {minutes} min away"
+      :standing_by => "{unit.tag} standing by"
+      :working(minutes) => "{unit.tag} · {minutes} min left"
+    }
   }
 
-  match doing {
+  turn = ramp.turn(stand)
+  match activity(ramp, stand, task) {
     :done => "done"
     :working => "{turn.minutes_left(task)} min left"
     :waiting(:late_cleaners) => "crew due {time_of_day(starts_at, turn.flight.cleaners_at)}"
@@ -76,11 +79,6 @@ pub fn status(ramp: Ramp, stand: Stand, task: Task, starts_at: Int) -> Text {
     :behind(_) if task == turn.second_at_door() => "waits for the door"
     :behind(earlier) => "after {earlier.label.lower_ascii()}"
   }
-}
-
-fn whereabouts(ramp: Ramp, unit: Unit, stand: Stand) -> Text {
-  drive = ramp.vehicle(unit).drive_time(stand)
-  if drive == 0 { "{unit.tag} standing by" } else { "{unit.tag} is {drive} min away" }
 }
 
 pub fn drive(minutes: Int) -> Text {
@@ -110,15 +108,14 @@ pub fn duty(ramp: Ramp, unit: Unit) -> Text {
   match vehicle.duty {
     :free => "Free at stand {vehicle.place + 1}"
     :broken(until) => "Broken, back in {until - ramp.now} min"
-    :sent(stand) => errand(ramp, unit, stand)
+    :sent(stand) => {
+      Errand { task, phase } = errand(ramp, unit, stand)
+      code = ramp.turn(stand).flight.code
+      match phase {
+        :driving(minutes) => "Driving to {code}, {minutes} min"
+        :standing_by => "Standing by for {code}"
+        :working(minutes) => "{task.label} {code}, {minutes} min"
+      }
+    }
   }
-}
-
-fn errand(ramp: Ramp, unit: Unit, stand: Stand) -> Text {
-  turn = ramp.turn(stand)
-  task = turn.next_task(unit.equipment) else panic("a vehicle is only sent where it has a task")
-  minutes_away = ramp.vehicle(unit).drive_time(stand)
-  if minutes_away > 0 { return "Driving to {turn.flight.code}, {minutes_away} min" }
-  if not ramp.is_working(stand, task) { return "Standing by for {turn.flight.code}" }
-  "{task.label} {turn.flight.code}, {turn.minutes_left(task)} min"
 }
