@@ -1,4 +1,5 @@
 // Turns a timeline into the bars of a chart.
+import ./classes
 import ./explain
 import ./rules/activity { Activity, activity }
 import ./rules/errand { Errand, errand }
@@ -39,7 +40,7 @@ pub fn flight_rows(timeline: [Ramp], stand: Stand, trace: Trace) -> List<Row> {
       links.flat_map(link => link_bars(timeline, link))
     }
 
-    Row { name: task.label, kind: words.kind(task.equipment), bars }
+    Row { name: task.label, kind: classes.kind(task.equipment), bars }
   })
 }
 
@@ -82,7 +83,7 @@ pub fn vehicle_rows(timeline: [Ramp]) -> List<Row> {
       Bar { from: run.from, to: run.to, look, tip, label }
     })
 
-    Row { name: unit.label, kind: words.kind(unit.equipment), bars }
+    Row { name: unit.label, kind: classes.kind(unit.equipment), bars }
   })
 }
 

@@ -1,5 +1,7 @@
 import test_tabs { BrowserTab, css, open_blank_tab, open_tab, wait }
-import ./playing { change_shift, finish, play_without_asking, put_off_until_over, redirect_a_fueler_by_hand, send }
+import ./playing {
+  change_shift, finish, play_without_asking, put_off_until_over, redirect_a_fueler_by_hand, send,
+}
 
 with test_tabs
 

@@ -44,20 +44,6 @@ pub fn reasons(given: Reasons) -> Text {
   parts.join(", ")
 }
 
-// These two are the ends of class names in style.css.
-pub table tone(spare: Int) -> Literal {
-  ..=-1 => "late"
-  0..=4 => "tight"
-  else  => "good"
-}
-
-pub table kind(equipment: Equipment?) -> Literal {
-  some(:loader)     => "loader"
-  some(:fuel_truck) => "fuel_truck"
-  some(:tug)        => "tug"
-  none              => "crew"
-}
-
 // What a task is doing, in a few words for its flight's card.
 pub fn status(ramp: Ramp, stand: Stand, task: Task, starts_at: Int) -> Text {
   if ramp.unit_on(stand, task) is some(unit) {
@@ -94,12 +80,6 @@ pub fn effect(minutes: Int) -> Text {
   } else {
     "no change"
   }
-}
-
-pub table effect_tone(minutes: Int) -> Literal {
-  ..=-1 => "good"
-  0     => "plain"
-  else  => "late"
 }
 
 // What a vehicle is doing, for the list of equipment.

@@ -1,4 +1,5 @@
 // The map of the ramp: the terminal, the service road, and a row of six stands.
+import ../classes
 import ../console
 import ../picking
 import ../rules/tasks { Equipment, Task }
@@ -117,7 +118,7 @@ view CrewVan(stand: Stand, task: Task, label: Str) {
 // A stand that the picked vehicle can be sent to, with what that would do to the delay.
 view Target(option: picking.Option) {
   <g
-    class="target tone-{words.effect_tone(option.effect)}"
+    class="target tone-{classes.effect_tone(option.effect)}"
     data-stand={option.job.stand + 1}
     transform="translate({center(option.job.stand)} 0)"
     role="presentation"

@@ -1,5 +1,6 @@
 // Where the picked vehicle can be sent, and what each choice would do to the shift's delay.
 import icons { Icon }
+import ../classes
 import ../console
 import ../picking { Option }
 import ../rules/shift { fault_minutes }
@@ -67,7 +68,7 @@ view Destination(unit: Unit, option: Option) {
       on.click={picking.send_to(@job.stand)}
     >
       <b>"{@job.task.label} {@code}"</b>
-      <span class="effect tone-{words.effect_tone(option.effect)}" id="effect-{@job.stand}">
+      <span class="effect tone-{classes.effect_tone(option.effect)}" id="effect-{@job.stand}">
         {words.effect(option.effect)}
       </span>
       <small>

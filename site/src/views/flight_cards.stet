@@ -1,5 +1,6 @@
 // A card for each flight, under its stand, with every task's spare time.
 import icons { Icon }
+import ../classes
 import ../console
 import ../rules/activity { activity }
 import ../rules/spare { spare }
@@ -72,7 +73,7 @@ view TaskRow(stand: Stand, task: Task, is_deciding: Bool) {
     activity(@ramp, stand, task) is :waiting(:all_busy(_) | :breakdown(_) | :not_sent(_))
 
   <li
-    class="kind-{words.kind(task.equipment)}"
+    class="kind-{classes.kind(task.equipment)}"
     class.deciding={is_deciding}
     class.done={@turn.is_done(task)}
     class.unserved={@is_unserved}
@@ -90,7 +91,7 @@ view TaskRow(stand: Stand, task: Task, is_deciding: Bool) {
       <span class="spare"><Icon name={icons.check}/></span>
     } else {
       minutes = spare(@turn, @ramp.now, task)
-      <span class="spare figure tone-{words.tone(minutes)}">{words.signed(minutes)}</span>
+      <span class="spare figure tone-{classes.spare_tone(minutes)}">{words.signed(minutes)}</span>
     }
   </li>
 }

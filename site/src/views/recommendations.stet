@@ -1,5 +1,6 @@
 // The moves that the console recommends and the redirect that it suggests, to accept or put off.
 import icons { Icon }
+import ../classes
 import ../clock
 import ../console
 import ../rules/advice { Move }
@@ -70,7 +71,7 @@ view Recommendation(move: Move) {
     <div>
       <b>"{move.job.task.label} {@code}"</b>
       <small>
-        <span class="tone-{words.tone(@spare)}">"{words.signed(@spare)} spare"</span>
+        <span class="tone-{classes.spare_tone(@spare)}">"{words.signed(@spare)} spare"</span>
         " · {words.drive(@drive)}"
         if move.stage == :coming_up {
           " · ready in {ready_in(@turn, console.ramp.now, move.job.task)} min"

@@ -1,4 +1,5 @@
 // The redirect that the console suggests, with every flight whose estimate it would change.
+import ../classes
 import ../console
 import ../rules/advice { Job }
 import ../rules/suggestion { Suggestion }
@@ -31,7 +32,7 @@ pub view SuggestedRedirect(suggestion: Suggestion) {
       for change in suggestion.changes {
         <li>
           "{code_at(change.stand)} "
-          <span class="tone-{words.effect_tone(change.after - change.before)}">
+          <span class="tone-{classes.effect_tone(change.after - change.before)}">
             "{change.before} → {change.after} min late"
           </span>
         </li>
