@@ -53,8 +53,9 @@
   * { transition: none !important; animation: none !important; }
 }
 
-/* The panel where decisions are made. Its height is fixed, so that nothing below it jumps about. */
-.desk { display: flex; flex-direction: column; gap: 8px; height: 392px; padding: 12px; outline: none; }
+/* The panel where decisions are made. It has the recommendations, a picked vehicle's choices or the
+   debrief. Each one's sheet sizes it by --desk-height, so that what's below doesn't jump about. */
+.desk { --desk-height: 392px; display: flex; flex-direction: column; gap: 8px; padding: 12px; outline: none; }
 .desk h2 { margin: 0; font-size: 1.1rem; }
 .desk header p { margin: 2px 0 0; color: var(--muted-foreground); font-size: 12.5px; line-height: 1.35; }
 .desk ul { flex: 1; min-height: 0; margin: 0; padding: 0; overflow-y: auto; list-style: none; }

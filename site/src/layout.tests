@@ -244,3 +244,14 @@ test "on a phone the panel is only as tall as what's in it, and on a wide screen
   tab.resize(390, screen_height)
   expect tab.bounding_box(css(".desk")).height < 240.0
 }
+
+test "a picked vehicle's choices and the debrief keep the panel's height, even on a phone" {
+  set_time_limit(120s)
+  tab = open_at(:morning, each(0, 120))
+  tab.press("1")
+  expect tab.count(css(".options, .debrief")) == 1
+  for width in [390, 1280] {
+    tab.resize(width, screen_height)
+    expect tab.bounding_box(css(".desk")).height == 392.0
+  }
+}

@@ -1,4 +1,4 @@
-.debrief { border-color: #9aa8bd; }
+.debrief { height: var(--desk-height); border-color: #9aa8bd; }
 .win { border-color: var(--good); box-shadow: 0 0 22px -8px var(--good); }
 .win h2, .win .result b { color: var(--good); }
 

@@ -1,4 +1,4 @@
-.desk { position: relative; border-color: var(--kind); }
+.desk { position: relative; height: var(--desk-height); border-color: var(--kind); }
 header button { position: absolute; top: 8px; right: 8px; }
 
 .options { margin: 0 -6px; }

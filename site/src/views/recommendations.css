@@ -1,5 +1,4 @@
-/* It grows if it has to, so that a suggestion never hides a recommendation. */
-.desk { height: auto; min-height: 392px; transition: border-color 200ms, box-shadow 200ms; }
+.desk { transition: border-color 200ms, box-shadow 200ms; }
 .desk.asking { border-color: var(--paint); box-shadow: 0 0 22px -8px var(--paint); }
 
 li { display: flex; align-items: center; gap: 10px; margin: 0; padding: 7px 2px; line-height: 1.3; }
@@ -27,7 +26,7 @@ li small span { color: var(--tone); font-weight: 600; }
 
 .automatic { margin: 0; padding-top: 10px; border-top: 1px solid var(--border); }
 
-@media (max-width: 640px) {
-  .desk { min-height: 0; }
-  .quiet :global(svg) { display: none; }
-}
+/* It grows if it has to, so that a suggestion never hides a recommendation. On a phone it's only as
+   tall as what's in it. */
+@media (width > 640px) { .desk { min-height: var(--desk-height); } }
+@media (width <= 640px) { .quiet :global(svg) { display: none; } }
