@@ -1,0 +1,131 @@
+// The words that advice.stet's claims use, and its lemmas. The page runs none of this.
+part of advice
+
+// Whether the job is at this stage, needs this kind of vehicle, and has none on the way.
+pub spec fn is_waiting(ramp: Ramp, job: Job, equipment: Equipment, stage: Stage) -> Bool {
+  job.task.equipment == equipment and job.is_at(ramp, stage) and every unit: Unit {
+    not (unit.equipment == equipment and ramp.is_sent(unit, job.stand))
+  }
+}
+
+// Each move sends a free vehicle to a task that's next for its kind at that stand and has none, and
+// neither is in another.
+pub spec fn can_be_made(ramp: Ramp, moves: [Move]) -> Bool {
+  (every move in moves {
+    ramp.vehicle(move.unit).duty == :free
+      and ramp.turn(move.job.stand).next_task(move.unit.equipment) == move.job.task
+      and every unit: Unit {
+        not (unit.equipment == move.unit.equipment and ramp.is_sent(unit, move.job.stand))
+      }
+  })
+    and every later in 0..moves.size {
+      every earlier in 0..later {
+        moves[earlier].unit != moves[later].unit and moves[earlier].job != moves[later].job
+      }
+    }
+}
+
+// Each move pairs a free vehicle with a job that's waiting for one, and neither is in another.
+pub spec fn are_possible(ramp: Ramp, moves: [Move], stage: Stage) -> Bool {
+  (every move in moves {
+    ramp.vehicle(move.unit).duty == :free and is_waiting(ramp, move.job, move.unit.equipment, stage)
+  })
+    and every later in 0..moves.size {
+      every earlier in 0..later {
+        moves[earlier].unit != moves[later].unit and moves[earlier].job != moves[later].job
+      }
+    }
+}
+
+// Whether `after` is `before` with just these vehicles sent, to just these tasks.
+pub spec fn were_made(before: Ramp, after: Ramp, moves: [Move]) -> Bool {
+  only_duties_differ(before, after)
+    and (every move in moves {
+      after.is_sent(move.unit, move.job.stand)
+        and after.turn(move.job.stand).next_task(move.unit.equipment) == move.job.task
+    })
+    and every unit: Unit {
+      after.vehicle(unit) == before.vehicle(unit) or any move in moves { move.unit == unit }
+    }
+}
+
+// No vehicle is idle while a job at this stage is waiting for its kind.
+pub spec fn is_settled(ramp: Ramp, stage: Stage) -> Bool {
+  every unit: Unit {
+    every job: Job {
+      not (ramp.vehicle(unit).duty == :free and is_waiting(ramp, job, unit.equipment, stage))
+    }
+  }
+}
+
+// If a vehicle is free and has no move, every job that's waiting for its kind has one.
+spec fn leave_none_idle(ramp: Ramp, moves: [Move], stage: Stage) -> Bool {
+  every unit: Unit {
+    every job: Job {
+      if ramp.vehicle(unit).duty == :free and is_waiting(ramp, job, unit.equipment, stage) {
+        any move in moves { move.unit == unit or move.job == job }
+      }
+    }
+  }
+}
+
+spec fn is_no_farther(ramp: Ramp, unit: Unit, other: Unit, stand: Stand) -> Bool {
+  (ramp.vehicle(unit).place - stand).abs() <= (ramp.vehicle(other).place - stand).abs()
+}
+
+spec fn are_distinct<T: Equal>(items: [T]) -> Bool {
+  every later in 0..items.size {
+    every earlier in 0..later { items[earlier] != items[later] }
+  }
+}
+
+// A vehicle that's sent ahead puts no task to work, so it brings no other task any nearer.
+proof fn sending_ahead_settles(before: Ramp, after: Ramp, moves: [Move]) {
+  require are_possible(before, moves, :coming_up) and leave_none_idle(before, moves, :coming_up)
+  require were_made(before, after, moves)
+  claim is_settled(after, :coming_up)
+
+  prove every stand: Stand {
+    every task: Task {
+      after.is_working(stand, task) == before.is_working(stand, task)
+    }
+  }
+
+  prove every job: Job {
+    job.is_at(after, :coming_up) == job.is_at(before, :coming_up)
+  }
+}
+
+pub proof fn the_moves_decide_the_ramp(before: Ramp, a: Ramp, b: Ramp, moves: [Move]) {
+  require were_made(before, a, moves) and were_made(before, b, moves)
+  claim a == b
+}
+
+pub proof fn following_leaves_nothing_to_recommend(before: Ramp, after: Ramp) {
+  require were_made(before, after, recommend(before))
+  claim recommend(after).is_empty()
+
+  the_moves_decide_the_ramp(before, after, followed(before), recommend(before))
+  a_settled_ramp_has_no_moves(after, :ready)
+  a_settled_ramp_has_no_moves(after, :coming_up)
+  the_moves_decide_the_ramp(after, after, served(after), moves_at(after, :ready))
+}
+
+// The ramp as `follow` leaves it.
+pub fn followed(ramp: Ramp) -> Ramp {
+  claim were_made(ramp, result, recommend(ramp))
+  claim is_settled(result, :ready) and is_settled(result, :coming_up)
+
+  var after = ramp
+  follow(edit after)
+  after
+}
+
+proof fn a_settled_ramp_has_no_moves(ramp: Ramp, stage: Stage) {
+  require is_settled(ramp, stage)
+  claim moves_at(ramp, stage).is_empty()
+
+  if moves_at(ramp, stage).first() is some(move) {
+    prove is_waiting(ramp, move.job, move.unit.equipment, stage)
+  }
+}
