@@ -36,6 +36,7 @@ pub fn recommend(ramp: Ramp) -> List<Move> {
   moves_at(ramp, :ready) + moves_at(served(ramp), :coming_up)
 }
 
+// Makes every recommended move.
 pub fn follow(edit ramp: Ramp) {
   claim were_made(old ramp, ramp, recommend(old ramp))
 
@@ -79,10 +80,12 @@ fn moves_at(ramp: Ramp, stage: Stage) -> List<Move> {
     result.has(move) == moves_for(ramp, move.unit.equipment, stage).has(move)
   }
 
-  claim are_possible(ramp, result, stage) and leave_none_idle(ramp, result, stage)
+  claim can_be_made(ramp, result) and go_to_jobs_at(ramp, result, stage)
+  claim leave_none_idle(ramp, result, stage)
   claim every at in 1..result.size { result[at - 1].job.spare(ramp) <= result[at].job.spare(ramp) }
 
   moves = Equipment.all.flat_map(equipment => moves_for(ramp, equipment, stage))
+  prove can_be_made(ramp, moves) and leave_none_idle(ramp, moves, stage)
   moves.sorted_by(move => move.job.spare(ramp))
 }
 
@@ -95,34 +98,12 @@ pub fn moves_for(ramp: Ramp, equipment: Equipment, stage: Stage) -> List<Move> {
       and is_waiting(ramp, move.job, equipment, stage)
   }
 
-  // A job is only passed over for ones that have no more spare time, and when no vehicle is left.
-  claim every job: Job {
-    if is_waiting(ramp, job, equipment, stage) and every move in result { move.job != job } {
-      (every move in result { move.job.spare(ramp) <= job.spare(ramp) }) and every unit: Unit {
-        if unit.equipment == equipment and ramp.vehicle(unit).duty == :free {
-          any move in result { move.unit == unit }
-        }
-      }
-    }
-  }
-
-  // No two moves want the same vehicle, or the same job.
-  claim every later in 0..result.size {
-    every earlier in 0..later {
-      result[earlier].unit != result[later].unit and result[earlier].job != result[later].job
-    }
-  }
+  claim can_be_made(ramp, result)
+  claim pass_over_only_the_least_urgent(ramp, result, equipment, stage)
 
   // The moves go down the queue, and each takes the nearest free vehicle that's left.
   claim every at, move in result { queue(ramp, equipment, stage).get(at) == move.job }
-  claim every at, move in result {
-    every unit: Unit {
-      if unit.equipment == equipment and ramp.vehicle(unit).duty == :free {
-        is_no_farther(ramp, move.unit, unit, move.job.stand)
-          or any earlier in 0..at { result[earlier].unit == unit }
-      }
-    }
-  }
+  claim take_the_nearest_left(ramp, result, equipment)
 
   // A suggestion takes many forecasts, and at most of their minutes no vehicle of a kind is free.
   free = ramp.free_units(equipment)
@@ -162,7 +143,7 @@ fn nearest_for_each(ramp: Ramp, free: [Unit], jobs: [Job]) -> List<Unit> {
   chosen
 }
 
-// The same jobs with the least spare time first. A tie goes to the lower stand.
+// The waiting jobs with the least spare time first. A tie goes to the lower stand.
 pub fn queue(ramp: Ramp, equipment: Equipment, stage: Stage) -> List<Job> {
   claim every job: Job { result.has(job) == is_waiting(ramp, job, equipment, stage) }
   claim every later in 0..result.size {

@@ -90,8 +90,9 @@ test "a vehicle that was sent ahead keeps its job though the aircraft is put off
   expect activity(timeline[12], 1, :unload) == :waiting(:all_busy(:loader))
 }
 
-// The ticket's rule, worked out another way. A task is ready in so many minutes if it is after that
-// long, with no more orders, and for a pushback the other tasks have to be at work from the first.
+// The rule under "Recommendations" in README.md, worked out another way. A task is ready in so many
+// minutes if it is after that long, with no more orders, and for a pushback the other tasks have to
+// be at work from the first.
 fn is_due_by_the_model(ramp: Ramp, job: Job, stage: Stage) -> Bool {
   turn = ramp.turn(job.stand)
   if turn.is_done(job.task) { return false }

@@ -8,33 +8,28 @@ pub spec fn is_waiting(ramp: Ramp, job: Job, equipment: Equipment, stage: Stage)
   }
 }
 
-// Each move sends a free vehicle to a task that's next for its kind at that stand and has none, and
-// neither is in another.
-pub spec fn can_be_made(ramp: Ramp, moves: [Move]) -> Bool {
-  (every move in moves {
+// Each move sends a free vehicle to a task that's next for its kind at that stand and has none,
+// however far that task is from being ready.
+spec fn can_be_made(ramp: Ramp, moves: [Move]) -> Bool {
+  share_no_vehicle_or_job(moves) and every move in moves {
     ramp.vehicle(move.unit).duty == :free
       and ramp.turn(move.job.stand).next_task(move.unit.equipment) == move.job.task
       and every unit: Unit {
         not (unit.equipment == move.unit.equipment and ramp.is_sent(unit, move.job.stand))
       }
-  })
-    and every later in 0..moves.size {
-      every earlier in 0..later {
-        moves[earlier].unit != moves[later].unit and moves[earlier].job != moves[later].job
-      }
-    }
+  }
 }
 
-// Each move pairs a free vehicle with a job that's waiting for one, and neither is in another.
-pub spec fn are_possible(ramp: Ramp, moves: [Move], stage: Stage) -> Bool {
-  (every move in moves {
-    ramp.vehicle(move.unit).duty == :free and is_waiting(ramp, move.job, move.unit.equipment, stage)
-  })
-    and every later in 0..moves.size {
-      every earlier in 0..later {
-        moves[earlier].unit != moves[later].unit and moves[earlier].job != moves[later].job
-      }
+spec fn go_to_jobs_at(ramp: Ramp, moves: [Move], stage: Stage) -> Bool {
+  every move in moves { move.job.is_at(ramp, stage) }
+}
+
+spec fn share_no_vehicle_or_job(moves: [Move]) -> Bool {
+  every later in 0..moves.size {
+    every earlier in 0..later {
+      moves[earlier].unit != moves[later].unit and moves[earlier].job != moves[later].job
     }
+  }
 }
 
 // Whether `after` is `before` with just these vehicles sent, to just these tasks.
@@ -50,7 +45,7 @@ pub spec fn were_made(before: Ramp, after: Ramp, moves: [Move]) -> Bool {
 }
 
 // No vehicle is idle while a job at this stage is waiting for its kind.
-pub spec fn is_settled(ramp: Ramp, stage: Stage) -> Bool {
+spec fn is_settled(ramp: Ramp, stage: Stage) -> Bool {
   every unit: Unit {
     every job: Job {
       not (ramp.vehicle(unit).duty == :free and is_waiting(ramp, job, unit.equipment, stage))
@@ -69,6 +64,36 @@ spec fn leave_none_idle(ramp: Ramp, moves: [Move], stage: Stage) -> Bool {
   }
 }
 
+// A job is only passed over for ones that have no more spare time, and when no vehicle is left.
+spec fn pass_over_only_the_least_urgent(
+  ramp: Ramp,
+  moves: [Move],
+  equipment: Equipment,
+  stage: Stage,
+) -> Bool {
+  every job: Job {
+    if is_waiting(ramp, job, equipment, stage) and every move in moves { move.job != job } {
+      (every move in moves { move.job.spare(ramp) <= job.spare(ramp) }) and every unit: Unit {
+        if unit.equipment == equipment and ramp.vehicle(unit).duty == :free {
+          any move in moves { move.unit == unit }
+        }
+      }
+    }
+  }
+}
+
+// A free vehicle that's nearer than a move's own was taken by an earlier move.
+spec fn take_the_nearest_left(ramp: Ramp, moves: [Move], equipment: Equipment) -> Bool {
+  every at, move in moves {
+    every unit: Unit {
+      if unit.equipment == equipment and ramp.vehicle(unit).duty == :free {
+        is_no_farther(ramp, move.unit, unit, move.job.stand)
+          or any earlier in 0..at { moves[earlier].unit == unit }
+      }
+    }
+  }
+}
+
 spec fn is_no_farther(ramp: Ramp, unit: Unit, other: Unit, stand: Stand) -> Bool {
   (ramp.vehicle(unit).place - stand).abs() <= (ramp.vehicle(other).place - stand).abs()
 }
@@ -81,8 +106,8 @@ spec fn are_distinct<T: Equal>(items: [T]) -> Bool {
 
 // A vehicle that's sent ahead puts no task to work, so it brings no other task any nearer.
 proof fn sending_ahead_settles(before: Ramp, after: Ramp, moves: [Move]) {
-  require are_possible(before, moves, :coming_up) and leave_none_idle(before, moves, :coming_up)
-  require were_made(before, after, moves)
+  require can_be_made(before, moves) and go_to_jobs_at(before, moves, :coming_up)
+  require leave_none_idle(before, moves, :coming_up) and were_made(before, after, moves)
   claim is_settled(after, :coming_up)
 
   prove every stand: Stand {
@@ -105,14 +130,14 @@ pub proof fn following_leaves_nothing_to_recommend(before: Ramp, after: Ramp) {
   require were_made(before, after, recommend(before))
   claim recommend(after).is_empty()
 
-  the_moves_decide_the_ramp(before, after, followed(before), recommend(before))
+  the_moves_decide_the_ramp(before, after, result_of_follow(before), recommend(before))
   a_settled_ramp_has_no_moves(after, :ready)
   a_settled_ramp_has_no_moves(after, :coming_up)
   the_moves_decide_the_ramp(after, after, served(after), moves_at(after, :ready))
 }
 
-// The ramp as `follow` leaves it.
-pub fn followed(ramp: Ramp) -> Ramp {
+// A lemma can't call `follow`, which edits its ramp, so this brings it that function's claims.
+fn result_of_follow(ramp: Ramp) -> Ramp {
   claim were_made(ramp, result, recommend(ramp))
   claim is_settled(result, :ready) and is_settled(result, :coming_up)
 

@@ -27,7 +27,7 @@ pub fn is_coming_up(ramp: Ramp, stand: Stand, task: Task) -> Bool {
   }
 }
 
-// The requirements' rule, written without ready_in.
+// The rule under "Recommendations" in README.md, written without ready_in.
 spec fn is_known_to_be_ready_soon(ramp: Ramp, stand: Stand, task: Task) -> Bool {
   turn = ramp.turn(stand)
   not turn.is_done(task) and not turn.is_ready(task, ramp.now) and match task {

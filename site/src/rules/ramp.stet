@@ -107,7 +107,8 @@ pub fn Ramp.is_working(self, stand: Stand, task: Task) -> Bool {
   @turn(stand).can_work(task, @now, @present_at(stand))
 }
 
-// The requirements' rule for when a task may be worked on, written without the helpers above.
+// The rule under "The ramp" in README.md for when a task may be worked on, written without the
+// helpers above.
 spec fn may_work(ramp: Ramp, stand: Stand, task: Task) -> Bool {
   turn = ramp.turns[stand]
   has_vehicle = task.equipment is none or any unit: Unit {

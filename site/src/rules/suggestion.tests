@@ -80,7 +80,7 @@ test taking_every_suggestion {
   :evening => (63, 52, 1)
 }
 
-// The ticket's rule, by picking every vehicle in turn.
+// The rule under "Suggestions" in README.md, by picking every vehicle in turn.
 fn summary_by_the_model(ramp: Ramp) -> (Unit, Stand, Int)? {
   var best: (Unit, Stand, Int)? = none, to_exceed = 2
   for unit in Unit.all {
