@@ -53,6 +53,7 @@ pub proof fn following_changes_no_forecast(before: Ramp, after: Ramp) {
 
   spec (a, b) = (play_out(before), play_out(after))
   advice.following_leaves_nothing_to_recommend(before, after)
+  prove is_advised(before, a[0]) and is_advised(after, b[0])
   advice.the_moves_decide_the_ramp(before, after, a[0], recommend(before))
   advice.the_moves_decide_the_ramp(after, after, b[0], recommend(after))
   prove every at in 0..min(a.size, b.size) { a[at] == b[at] } by {
